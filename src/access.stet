@@ -7,6 +7,7 @@ import sql { Row }
 import server/auth
 import server/http { MaybeStaff, SignedIn, Staff }
 import server/tables
+import server/verbs
 
 // ## Callers
 
@@ -15,8 +16,22 @@ pub type Role = student | teacher | head
 pub Role is Json
 pub Role is Row
 
+// A teacher or a head. They mark work, and see every student's.
+pub type Teacher = Staff<Text>
+
+// A head also manages the accounts and the course.
+pub check Head { teacher: Teacher }
+
+pub Head is verbs.Caller<Text> {
+  checks = ["head"]
+  role = Int(Role.head)
+  fn admit(take by: Teacher, _given: (), edit _tx: verbs.NoDatabase) -> Head {
+    Head { teacher: by }
+  }
+}
+
 // The first migration adds this account, which is a head.
-const admin_id = 1
+pub const admin_id = 1
 
 data TokenOwner is Row { id: Int, role: Role }
 
@@ -47,4 +62,12 @@ Accounts is tables.OfMember {
 
 pub fn own_account(caller: SignedIn<Text>) -> sql.Rows<Accounts> {
   Accounts.readable(caller.owner())
+}
+
+pub fn all_accounts(teacher: Teacher) -> sql.Rows<Accounts> {
+  Accounts.whole().for_staff(teacher).read_only()
+}
+
+pub fn Head.accounts(self) -> sql.Writable<Accounts, sql.Everyone> {
+  Accounts.whole().for_staff(@teacher)
 }
