@@ -1,0 +1,165 @@
+// Decides which of one student's marks are evidence for a skill, and whether that's enough.
+import json { Json }
+import sql { Row }
+
+pub type Score = Int where 0 <= it <= 100
+pub type Needed = Int where 1 <= it <= 100
+pub type Days = Int where 1 <= it <= 36_500
+
+pub type Help = unaided | hint | demonstration | hands_on
+pub Help is Json, Row
+
+// What the school asks of a skill.
+pub data Standard is Row {
+  skill_id: Int,
+  garments_needed: Needed,
+  fabrics_needed: Needed,
+  recent_days: Days,
+}
+
+// One sewing of one part, as it was marked. A garment has one part for each skill that it
+// exercises, so two attempts with the same garment and skill are a part and its resewing.
+pub data Attempt is Row {
+  mark_id: Int,
+  garment_id: Int,
+  skill_id: Int,
+  fabric_id: Int,
+  score: Score,
+  pass_score: Score,
+  help: Help,
+  sewn_at: Moment,
+}
+
+// ## The rule, in the spec's words
+
+// Of two sewings at the same moment, the one that was marked last is the later.
+spec fn is_resewing_of(later: Attempt, earlier: Attempt) -> Bool {
+  later.garment_id == earlier.garment_id
+    and later.skill_id == earlier.skill_id
+    and (later.sewn_at > earlier.sewn_at
+      or later.sewn_at == earlier.sewn_at and later.mark_id > earlier.mark_id)
+}
+
+spec fn is_evidence(
+  attempt: Attempt,
+  attempts: [Attempt],
+  standard: Standard,
+  now: Moment,
+) -> Bool {
+  attempt.skill_id == standard.skill_id
+    and attempt.help is :unaided
+    and attempt.score >= attempt.pass_score
+    and now - attempt.sewn_at <= 24h * standard.recent_days
+    and every other in attempts {
+      not (other.help is :unaided and is_resewing_of(other, attempt))
+    }
+}
+
+// The database's primary key makes this true of every attempt.
+spec fn has_own_id(attempt: Attempt, attempts: [Attempt]) -> Bool {
+  every other in attempts { other.mark_id != attempt.mark_id or other == attempt }
+}
+
+// ## Evidence
+
+fn Attempt.is_after(self, other: Attempt) -> Bool {
+  @sewn_at > other.sewn_at or @sewn_at == other.sewn_at and @mark_id > other.mark_id
+}
+
+fn Attempt.passes(self) -> Bool { @score >= @pass_score }
+
+fn Attempt.is_recent(self, standard: Standard, now: Moment) -> Bool {
+  now - @sewn_at <= 24h * standard.recent_days
+}
+
+fn Attempt.is_unaided_in(self, skill_id: Int) -> Bool {
+  @skill_id == skill_id and @help is :unaided
+}
+
+// Returns the latest unaided attempt at the skill on each garment, by the garment's id.
+fn latest_unaided(attempts: [Attempt], skill_id: Int) -> Map<Int, Attempt> {
+  claim holds_latest(result, attempts, skill_id)
+
+  var latest = Map<Int, Attempt>()
+  for at, attempt in attempts {
+    invariant holds_latest(latest, attempts[..at], skill_id)
+
+    if not attempt.is_unaided_in(skill_id) { continue }
+    if latest.get(attempt.garment_id) is some(kept) and not attempt.is_after(kept) { continue }
+    latest[attempt.garment_id] = attempt
+  }
+
+  latest
+}
+
+spec fn holds_latest(latest: Map<Int, Attempt>, attempts: [Attempt], skill_id: Int) -> Bool {
+  (every garment_id, kept in latest {
+    kept.garment_id == garment_id and kept.is_unaided_in(skill_id) and attempts.has(kept)
+  })
+    and every attempt in attempts {
+      if attempt.is_unaided_in(skill_id) {
+        latest.get(attempt.garment_id) is some(kept) and not attempt.is_after(kept)
+      }
+    }
+}
+
+pub fn evidence(attempts: [Attempt], standard: Standard, now: Moment) -> List<Attempt> {
+  // Nothing else counts, and no work that should count is left out.
+  claim every piece in result {
+    attempts.has(piece) and is_evidence(piece, attempts, standard, now)
+  }
+
+  claim every attempt in attempts {
+    if is_evidence(attempt, attempts, standard, now) and has_own_id(attempt, attempts) {
+      result.has(attempt)
+    }
+  }
+
+  // However often its part is resewn, a garment gives one piece at most.
+  claim every i in 0..result.size {
+    every j in 0..i { result[i].garment_id != result[j].garment_id }
+  }
+
+  latest_unaided(attempts, standard.skill_id)
+    .values()
+    .filter(attempt => attempt.passes() and attempt.is_recent(standard, now))
+}
+
+// ## Mastery
+
+// One cell of the grid: how many different garments and fabrics the evidence for a skill has.
+pub data Cell is Json { skill_id: Int, garments: Size, fabrics: Size, is_mastered: Bool }
+
+pub fn assess(attempts: [Attempt], standard: Standard, now: Moment) -> Cell {
+  claim result.skill_id == standard.skill_id
+  claim result.garments == evidence(attempts, standard, now).size
+  claim result.fabrics
+    == Set.of(evidence(attempts, standard, now).map(piece => piece.fabric_id)).size
+  claim result.is_mastered
+    == (result.garments >= standard.garments_needed and result.fabrics >= standard.fabrics_needed)
+
+  // Nobody masters a skill that they've never passed by themselves.
+  claim if result.is_mastered {
+    any attempt in attempts {
+      attempt.skill_id == standard.skill_id
+        and attempt.help is :unaided
+        and attempt.score >= attempt.pass_score
+    }
+  }
+
+  // Work on a single garment is one garment and one fabric at most, whatever it was resewn in.
+  claim if every a in attempts {
+    every b in attempts { a.garment_id == b.garment_id }
+  } {
+    result.garments <= 1 and result.fabrics <= 1
+  }
+
+  pieces = evidence(attempts, standard, now)
+  fabrics = Set.of(pieces.map(piece => piece.fabric_id)).size
+  Cell {
+    skill_id: standard.skill_id,
+    garments: pieces.size,
+    fabrics,
+    is_mastered: pieces.size >= standard.garments_needed and fabrics >= standard.fabrics_needed,
+  }
+}
