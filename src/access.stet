@@ -8,6 +8,7 @@ import server/auth
 import server/http { MaybeStaff, SignedIn, Staff }
 import server/tables
 import server/verbs
+import ./mastery { Days, Needed }
 
 // ## Callers
 
@@ -51,7 +52,7 @@ pub fn sign_in(request: http.SignInRequest, admin_token: keys.Key) -> auth.SignI
   })
 }
 
-// ## Tables
+// ## Accounts
 
 pub type Accounts {}
 
@@ -70,4 +71,42 @@ pub fn all_accounts(teacher: Teacher) -> sql.Rows<Accounts> {
 
 pub fn Head.accounts(self) -> sql.Writable<Accounts, sql.Everyone> {
   Accounts.whole().for_staff(@teacher)
+}
+
+// ## The course
+// Everyone who's signed in reads these tables, and only a head changes them.
+
+pub type Skills {}
+
+pub data Skill is Json, Row {
+  id: Int,
+  name: Text,
+  garments_needed: Needed,
+  fabrics_needed: Needed,
+  recent_days: Days,
+}
+
+Skills is tables.Unowned {
+  name = "skill"
+  Public = Skill
+}
+
+pub fn skills() -> sql.Rows<Skill> { Skills.readable() }
+
+pub fn Head.skills(self) -> sql.Writable<Skills, sql.Everyone> {
+  Skills.whole().for_staff(@teacher)
+}
+
+pub type Fabrics {}
+pub data Fabric is Json, Row { id: Int, name: Text }
+
+Fabrics is tables.Unowned {
+  name = "fabric"
+  Public = Fabric
+}
+
+pub fn fabrics() -> sql.Rows<Fabric> { Fabrics.readable() }
+
+pub fn Head.fabrics(self) -> sql.Writable<Fabrics, sql.Everyone> {
+  Fabrics.whole().for_staff(@teacher)
 }

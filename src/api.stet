@@ -11,5 +11,11 @@ pub type Name = Text
   where it.char_count() <= 100 and not unicode.trim(it).is_empty(),
     "must have 1 to 100 characters, and not be blank"
 
+// Names that differ only in case, in width or in the spaces around them have the same key.
+pub fn name_key(name: Str) -> Text { unicode.name_key(unicode.nfkc(name)) }
+
+expect name_key(" Silk ") == name_key("silk")
+expect name_key("ｳｰﾙ") == name_key("ウール")
+
 // The reply to a request that adds a row.
 pub data Added is Json, Row { id: Int }

@@ -26,5 +26,26 @@ pub Migrations is db.Schema {
         insert into account (name, role) values ('admin', 'head')
         """,
     ),
+    db.step(
+      "create_skill",
+      """
+        create table skill (
+          id bigserial primary key,
+          name text not null,
+          name_key text not null unique,
+          garments_needed int not null check (garments_needed between 1 and 100),
+          fabrics_needed int not null check (fabrics_needed between 1 and 100),
+          recent_days int not null check (recent_days between 1 and 36500))
+        """,
+    ),
+    db.step(
+      "create_fabric",
+      """
+        create table fabric (
+          id bigserial primary key,
+          name text not null,
+          name_key text not null unique)
+        """,
+    ),
   ]
 }

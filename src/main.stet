@@ -11,9 +11,13 @@ import server/http
 import ./access { Role }
 import ./accounts
 import ./database
+import ./fabrics
+import ./skills
 
 fn add_routes(edit router: http.Router<Text>) {
   accounts.add_routes(edit router)
+  fabrics.add_routes(edit router)
+  skills.add_routes(edit router)
   router.health("/healthz", () => true)
 }
 

@@ -73,3 +73,55 @@ test "the admin's account can't be closed or given a second token" {
     expect admin().post("/accounts/1/token", "").text_at("code") == "is_admin"
   })
 }
+
+// ## Skills and fabrics
+
+fn skill_body(name: Str, garments: Int = 2, fabrics: Int = 2, days: Int = 90) -> Text {
+  json.object()
+    .put("name", name)
+    .put("garments_needed", garments)
+    .put("fabrics_needed", fabrics)
+    .put("recent_days", days)
+    .finish()
+}
+
+fn add_skill(name: Str) -> Int { admin().post("/skills", skill_body(name)).int_at("id") }
+
+fn add_fabric(name: Str) -> Int {
+  admin().post("/fabrics", json.object().put("name", name).finish()).int_at("id")
+}
+
+test "a head sets the skills, and everyone reads them" {
+  with_server(() => {
+    (aiko, sato) = (add_person("aiko", "student"), add_person("sato", "teacher"))
+    id = add_skill("colar")
+    expect sato.client.post("/skills", skill_body("hem")).status() == 403
+    expect sato.client.put("/skills/{id}", skill_body("collar")).status() == 403
+    expect admin().put("/skills/{id}", skill_body("collar", 3, 1, 30)).status() == 204
+    expect aiko.client.get("/skills").json_at("items")
+      == `[{"id":1,"name":"collar","garments_needed":3,"fabrics_needed":1,"recent_days":30}]`
+
+    expect admin().post("/skills", skill_body("Collar")).status() == 409
+    expect admin().delete("/skills/{id}").status() == 204
+    expect admin().put("/skills/{id}", skill_body("collar")).status() == 404
+  })
+}
+
+test "a skill can't be set to need no work" {
+  with_server(() => {
+    expect admin().post("/skills", skill_body("hem", garments: 0)).text_at("field")
+      == "garments_needed"
+    expect admin().post("/skills", skill_body("hem", fabrics: 0)).text_at("field")
+      == "fabrics_needed"
+  })
+}
+
+test "a fabric can't be listed again under another spelling" {
+  with_server(() => {
+    id = add_fabric("Silk")
+    expect admin().post("/fabrics", `{"name":" silk"}`).status() == 409
+    expect admin().get("/fabrics").json_at("items") == `[{"id":1,"name":"Silk"}]`
+    expect admin().delete("/fabrics/{id}").status() == 204
+    expect admin().get("/fabrics").int_at("items.size") == 0
+  })
+}
