@@ -8,7 +8,7 @@ import server/auth
 import server/http { MaybeStaff, SignedIn, Staff }
 import server/tables
 import server/verbs
-import ./mastery { Days, Needed }
+import ./mastery { Days, Needed, Score }
 
 // ## Callers
 
@@ -109,4 +109,44 @@ pub fn fabrics() -> sql.Rows<Fabric> { Fabrics.readable() }
 
 pub fn Head.fabrics(self) -> sql.Writable<Fabrics, sql.Everyone> {
   Fabrics.whole().for_staff(@teacher)
+}
+
+pub type Patterns {}
+pub data Pattern is Row { id: Int, step: Int, name: Text }
+
+Patterns is tables.Unowned {
+  name = "pattern"
+  Public = Pattern
+}
+
+pub fn patterns() -> sql.Rows<Pattern> { Patterns.readable() }
+
+pub fn Head.patterns(self) -> sql.Writable<Patterns, sql.Everyone> {
+  Patterns.whole().for_staff(@teacher)
+}
+
+pub type Parts {}
+pub data Part is Row { pattern_id: Int, skill_id: Int, name: Text, pass_score: Score }
+
+Parts is tables.Unowned {
+  name = "part"
+  Public = Part
+}
+
+pub fn parts() -> sql.Rows<Part> { Parts.readable() }
+
+pub fn Head.parts(self) -> sql.Writable<Parts, sql.Everyone> { Parts.whole().for_staff(@teacher) }
+
+pub type Requirements {}
+pub data Requirement is Row { pattern_id: Int, skill_id: Int }
+
+Requirements is tables.Unowned {
+  name = "requirement"
+  Public = Requirement
+}
+
+pub fn requirements() -> sql.Rows<Requirement> { Requirements.readable() }
+
+pub fn Head.requirements(self) -> sql.Writable<Requirements, sql.Everyone> {
+  Requirements.whole().for_staff(@teacher)
 }

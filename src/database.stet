@@ -1,5 +1,6 @@
 // The tables. `stet test` checks every statement in the program against them.
 import server/db
+import server/db_rules
 import server/idempotency_sql
 
 pub type Migrations {}
@@ -46,6 +47,41 @@ pub Migrations is db.Schema {
           name text not null,
           name_key text not null unique)
         """,
+    ),
+    db.step(
+      "create_pattern",
+      """
+        create table pattern (
+          id bigserial primary key,
+          step int not null unique,
+          name text not null);
+        create table part (
+          pattern_id bigint not null references pattern on delete cascade,
+          skill_id bigint not null references skill,
+          name text not null,
+          pass_score int not null check (pass_score between 0 and 100),
+          primary key (pattern_id, skill_id));
+        create index part_by_skill on part (skill_id);
+        create table requirement (
+          pattern_id bigint not null references pattern on delete cascade,
+          skill_id bigint not null references skill,
+          primary key (pattern_id, skill_id));
+        create index requirement_by_skill on requirement (skill_id)
+        """,
+    ),
+
+    // Otherwise nobody could ever earn the evidence that the pattern asks for.
+    db_rules.always(
+      "required_skill_is_taught_earlier",
+      "requirement",
+      """
+        exists (
+          select 1 from part
+          join pattern earlier on earlier.id = part.pattern_id
+          join pattern later on later.id = requirement.pattern_id
+          where part.skill_id = requirement.skill_id and earlier.step < later.step)
+        """,
+      message: "A pattern can only require a skill that an earlier pattern exercises.",
     ),
   ]
 }

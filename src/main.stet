@@ -13,11 +13,13 @@ import ./accounts
 import ./database
 import ./fabrics
 import ./skills
+import ./patterns
 
 fn add_routes(edit router: http.Router<Text>) {
   accounts.add_routes(edit router)
   fabrics.add_routes(edit router)
   skills.add_routes(edit router)
+  patterns.add_routes(edit router)
   router.health("/healthz", () => true)
 }
 
