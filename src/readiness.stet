@@ -1,0 +1,81 @@
+// Decides which garment a student sews next, and what stands between them and it.
+import sql { Row }
+import ./mastery { Cell }
+
+// A pattern, with the ids of the skills that it requires and that its parts exercise.
+pub data Stage is Row {
+  pattern_id: Int,
+  step: Int,
+  name: Text,
+  requires: List<Int>,
+  exercises: List<Int>,
+}
+
+// The patterns that one student has begun, and their row of the grid.
+pub data Standing { begun: List<Int>, cells: List<Cell> }
+
+pub type Refusal = not_next | skills_missing
+
+spec fn has_mastered(standing: Standing, skill_id: Int) -> Bool {
+  any cell in standing.cells { cell.skill_id == skill_id and cell.is_mastered }
+}
+
+// Returns the earliest pattern that they haven't begun.
+pub fn Standing.next_stage(self, course: [Stage]) -> Stage? {
+  claim (result is none) == every stage in course { @begun.has(stage.pattern_id) }
+  claim if result is some(next) {
+    course.has(next)
+      and not @begun.has(next.pattern_id)
+      and every stage in course { stage.step >= next.step or @begun.has(stage.pattern_id) }
+  }
+
+  course.filter(stage => not @begun.has(stage.pattern_id)).min_by(stage => stage.step)
+}
+
+pub fn Standing.unmastered(self, skills: [Int]) -> List<Int> {
+  claim every skill_id: Int {
+    result.has(skill_id) == (skills.has(skill_id) and not has_mastered(self, skill_id))
+  }
+
+  skills.filter(skill_id => not @cells.any(cell => cell.skill_id == skill_id and cell.is_mastered))
+}
+
+pub fn Standing.is_ready(self, course: [Stage]) -> Bool {
+  claim result
+    == (@next_stage(course) is some(next)
+      and every skill_id in next.requires { has_mastered(self, skill_id) })
+
+  @next_stage(course) is some(next) and @unmastered(next.requires).is_empty()
+}
+
+// Says why they may not begin a garment of this pattern. They may always repeat a pattern, since
+// that's how they earn evidence.
+pub fn Standing.refusal(self, course: [Stage], pattern_id: Int) -> Refusal? {
+  claim (result is none)
+    == (@begun.has(pattern_id)
+      or @is_ready(course) and @next_stage(course) is some(next) and next.pattern_id == pattern_id)
+
+  // Nobody gets to a new pattern with a required skill missing, or by skipping an earlier one.
+  claim if result is none and not @begun.has(pattern_id) {
+    any stage in course {
+      stage.pattern_id == pattern_id
+        and (every skill_id in stage.requires { has_mastered(self, skill_id) })
+        and every other in course { other.step >= stage.step or @begun.has(other.pattern_id) }
+    }
+  }
+
+  if @begun.has(pattern_id) { return none }
+  next = @next_stage(course) else return :not_next
+  if next.pattern_id != pattern_id { return :not_next }
+  if @is_ready(course) { none } else { :skills_missing }
+}
+
+// Returns the skills that keep them from their next pattern. Once they've begun the last one, it
+// returns those of the whole course that they haven't mastered.
+pub fn Standing.weaknesses(self, course: [Stage]) -> List<Int> {
+  claim every skill_id in result { not has_mastered(self, skill_id) }
+  claim if @next_stage(course) is some(next) { result == @unmastered(next.requires) }
+
+  if @next_stage(course) is some(next) { return @unmastered(next.requires) }
+  @unmastered(Set.of(course.flat_map(stage => copy stage.exercises)).keys().sorted())
+}

@@ -1,0 +1,42 @@
+// This is out of order, which mustn't matter.
+const course: List<Stage> = [
+  Stage { pattern_id: 3, step: 30, name: "awase", requires: [1], exercises: [1, 3] },
+  Stage { pattern_id: 1, step: 10, name: "yukata", requires: [], exercises: [1, 2] },
+  Stage { pattern_id: 2, step: 20, name: "hitoe", requires: [1, 2], exercises: [1, 2] },
+]
+
+fn standing(begun: [Int], mastered: [Int]) -> Standing {
+  cells = List.filled_by(4, i => {
+    Cell { skill_id: i + 1, garments: 9, fabrics: 1, is_mastered: mastered.has(i + 1) }
+  })
+
+  Standing { begun, cells }
+}
+
+test "a beginner is ready for the first pattern, and no other" {
+  beginner = standing([], mastered: [1, 2, 3])
+  expect beginner.is_ready(course) and beginner.weaknesses(course).is_empty()
+  expect [1, 2, 3, 99].map(id => beginner.refusal(course, id))
+    == [none, some(:not_next), some(:not_next), some(:not_next)]
+}
+
+test "other skills don't make up for a required one" {
+  student = standing([1], mastered: [1, 3, 4])
+  expect student.refusal(course, 2) == :skills_missing
+  expect student.weaknesses(course) == [2]
+  expect standing([1], mastered: [1, 2]).refusal(course, 2) is none
+}
+
+test "a pattern may be repeated after mastery has lapsed" {
+  expect standing([1, 2], mastered: []).refusal(course, 2) is none
+}
+
+test "at the end of the course, a weakness is any of its skills that isn't mastered" {
+  student = standing([1, 2, 3], mastered: [2])
+  expect not student.is_ready(course)
+  expect student.weaknesses(course) == [1, 3]
+}
+
+test "an empty course has nothing to be ready for" {
+  expect not standing([], []).is_ready([]) and standing([], []).weaknesses([]).is_empty()
+}
