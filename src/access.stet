@@ -73,6 +73,13 @@ pub fn Head.accounts(self) -> sql.Writable<Accounts, sql.Everyone> {
   Accounts.whole().for_staff(@teacher)
 }
 
+pub data Student is Row { id: Int, name: Text }
+
+// Narrows accounts to the students who haven't left.
+pub fn students(take accounts: sql.Rows<Accounts>) -> sql.Rows<Accounts> {
+  accounts.where("role = 'student' and closed_at is null")
+}
+
 // ## The course
 // Everyone who's signed in reads these tables, and only a head changes them.
 
@@ -149,4 +156,23 @@ pub fn requirements() -> sql.Rows<Requirement> { Requirements.readable() }
 
 pub fn Head.requirements(self) -> sql.Writable<Requirements, sql.Everyone> {
   Requirements.whole().for_staff(@teacher)
+}
+
+// ## Students' work
+// A student reads their own. Teachers read everyone's, and only they write it.
+
+pub type Garments {}
+
+Garments is tables.OfMember {
+  name = "garment"
+  member_column = "student_id"
+}
+
+pub fn all_garments(teacher: Teacher) -> sql.Writable<Garments, sql.Everyone> {
+  Garments.whole().for_staff(teacher)
+}
+
+pub fn visible_garments(user: MaybeStaff<Text>) -> sql.Rows<Garments> {
+  if user.staff is some(teacher) { return all_garments(teacher).read_only() }
+  Garments.readable(user.caller.owner())
 }

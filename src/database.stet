@@ -83,5 +83,17 @@ pub Migrations is db.Schema {
         """,
       message: "A pattern can only require a skill that an earlier pattern exercises.",
     ),
+    db.step(
+      "create_garment",
+      """
+        create table garment (
+          id bigserial primary key,
+          student_id bigint not null references account,
+          pattern_id bigint not null references pattern,
+          begun_at timestamptz not null default now(),
+          unique (student_id, pattern_id, id));
+        create index garment_by_pattern on garment (pattern_id)
+        """,
+    ),
   ]
 }

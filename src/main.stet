@@ -14,12 +14,14 @@ import ./database
 import ./fabrics
 import ./skills
 import ./patterns
+import ./garments
 
 fn add_routes(edit router: http.Router<Text>) {
   accounts.add_routes(edit router)
   fabrics.add_routes(edit router)
   skills.add_routes(edit router)
   patterns.add_routes(edit router)
+  garments.add_routes(edit router)
   router.health("/healthz", () => true)
 }
 

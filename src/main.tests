@@ -2,7 +2,7 @@
 import json
 import keys { FakeKeys }
 import server/db { Schema }
-import server/scenarios { TestClient, anonymous, as_user }
+import server/scenarios { Reply, TestClient, anonymous, as_user }
 import server/test_db
 
 with scenarios
@@ -207,5 +207,47 @@ test "no change leaves a pattern requiring a skill that can't be learned before 
     ] {
       expect reply.status() == 409 and reply.contains("an earlier pattern")
     }
+  })
+}
+
+// ## Garments
+
+// Runs a scene with the course, a teacher and a student.
+fn with_school(scene: fn(TestClient, Person)) {
+  with_server(() => {
+    add_course()
+    scene(add_person("sato", "teacher").client, add_person("aiko", "student"))
+  })
+}
+
+fn begin(by: TestClient, student: Person, pattern_id: Int = yukata) -> Reply {
+  by.post(
+    "/garments",
+    json.object().put("student_id", student.id).put("pattern_id", pattern_id).finish(),
+  )
+}
+
+test "a teacher begins a garment, and no other student sees it" {
+  with_school((sato, aiko) => {
+    ben = add_person("ben", "student")
+    expect begin(aiko.client, aiko).status() == 403
+    id = begin(sato, aiko).int_at("id")
+    expect aiko.client.get("/garments").int_at("items.0.id") == id
+    expect sato.get("/garments?student_id={aiko.id}").int_at("items.size") == 1
+    expect sato.get("/garments?student_id={ben.id}").int_at("items.size") == 0
+    expect ben.client.get("/garments?student_id={aiko.id}").int_at("items.size") == 0
+
+    expect aiko.client.delete("/garments/{id}").status() == 403
+    expect sato.delete("/garments/{id}").status() == 204
+    expect aiko.client.get("/garments").int_at("items.size") == 0
+  })
+}
+
+test "a garment needs a current student and a known pattern" {
+  with_school((sato, aiko) => {
+    expect begin(sato, aiko, 99).text_at("field") == "pattern_id"
+    expect begin(sato, add_person("mori", "teacher")).text_at("field") == "student_id"
+    expect admin().delete("/accounts/{aiko.id}").status() == 204
+    expect begin(sato, aiko).text_at("field") == "student_id"
   })
 }

@@ -1,0 +1,51 @@
+// A garment is one physical piece, which one student sews from one pattern.
+import error
+import json { Json }
+import sql { Row }
+import server/db { Page, Tx }
+import server/http { Created, MaybeStaff }
+import server/row
+import server/verbs { Verbs }
+import ./access { Pattern, Student, Teacher }
+import ./api { Added, Paging }
+
+pub fn add_routes(edit router: http.Router<Text>) {
+  router.read("GET /garments", list_garments)
+  router.change("POST /garments", begin_garment)
+  router.change("DELETE /garments/:id", delete_garment)
+}
+
+pub data Garment is Json, Row { id: Int, student_id: Int, pattern_id: Int, begun_at: Moment }
+data Filter is http.Query { student_id: Int? = none }
+
+fn list_garments(user: MaybeStaff<Text>, filter: Filter, paging: Paging) -> Page<Garment> {
+  var rows = access.visible_garments(user)
+  if filter.student_id is some(student_id) { rows = rows.where("student_id = {student_id}") }
+  db.page<Garment>(rows, "id", paging.page())
+}
+
+data NewGarment is Json { student_id: Int, pattern_id: Int }
+
+fn begin_garment(teacher: Teacher, edit tx: Tx, new: NewGarment) -> Created<Added> {
+  student = error.check_field(
+    "student_id",
+    tx.find<Student>(access.students(access.all_accounts(teacher)), new.student_id),
+    "must be a current student's",
+  )
+
+  pattern = error.check_field(
+    "pattern_id",
+    tx.find<Pattern>(access.patterns(), new.pattern_id),
+    "must be a pattern's",
+  )
+
+  Created(row.required(tx.execute_one<Added>("""
+    insert into {access.all_garments(teacher)} (student_id, pattern_id)
+    values ({student.id}, {pattern.id}) returning id
+    """)))
+}
+
+// This is for one that was begun by mistake. A foreign key refuses it once there's a mark.
+fn delete_garment(teacher: Teacher, edit tx: Tx, id: Int) {
+  tx.must_change("delete from {access.all_garments(teacher)} where id = {id}")
+}
