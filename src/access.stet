@@ -20,6 +20,10 @@ pub Role is Row
 // A teacher or a head. They mark work, and see every student's.
 pub type Teacher = Staff<Text>
 
+pub fn account_id(teacher: Teacher) -> Int {
+  teacher.id.to_int() else panic("sign_in gives each caller their account's id")
+}
+
 // A head also manages the accounts and the course.
 pub check Head { teacher: Teacher }
 
@@ -175,4 +179,23 @@ pub fn all_garments(teacher: Teacher) -> sql.Writable<Garments, sql.Everyone> {
 pub fn visible_garments(user: MaybeStaff<Text>) -> sql.Rows<Garments> {
   if user.staff is some(teacher) { return all_garments(teacher).read_only() }
   Garments.readable(user.caller.owner())
+}
+
+pub type Marks {}
+
+Marks is tables.OfMember {
+  name = "mark"
+  member_column = "student_id"
+  may_cross = ["marked_by", "withdrawn_by"]
+}
+
+pub fn all_marks(teacher: Teacher) -> sql.Writable<Marks, sql.Everyone> {
+  // A student's mark names its teachers. Their ids come from sign-in, and never from a request.
+  tables.any_owner_references<Marks>()
+  Marks.whole().for_staff(teacher)
+}
+
+pub fn visible_marks(user: MaybeStaff<Text>) -> sql.Rows<Marks> {
+  if user.staff is some(teacher) { return all_marks(teacher).read_only() }
+  Marks.readable(user.caller.owner())
 }

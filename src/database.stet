@@ -95,5 +95,47 @@ pub Migrations is db.Schema {
         create index garment_by_pattern on garment (pattern_id)
         """,
     ),
+    db.step(
+      "create_mark",
+      """
+        create table mark (
+          id bigserial primary key,
+          student_id bigint not null references account,
+          pattern_id bigint not null,
+          garment_id bigint not null,
+          skill_id bigint not null,
+          fabric_id bigint not null references fabric,
+          score int not null check (score between 0 and 100),
+          minutes int not null check (minutes > 0),
+          help text not null check (help in ('unaided', 'hint', 'demonstration', 'hands_on')),
+          note text not null,
+          sewn_at timestamptz not null,
+          marked_at timestamptz not null,
+          marked_by bigint not null references account,
+          withdrawn_at timestamptz,
+          withdrawn_by bigint references account,
+          check (sewn_at <= marked_at),
+          check ((withdrawn_at is null) = (withdrawn_by is null)),
+          foreign key (student_id, pattern_id, garment_id)
+            references garment (student_id, pattern_id, id),
+          foreign key (pattern_id, skill_id) references part);
+        create index mark_by_student on mark (student_id);
+        create index mark_by_garment on mark (garment_id, id);
+        create index mark_by_part on mark (pattern_id, skill_id);
+        create index mark_by_fabric on mark (fabric_id)
+        """,
+    ),
+    db_rules.on_delete("mark_is_kept", "mark", "false"),
+    db_rules.on_update(
+      "mark_is_only_withdrawn",
+      "mark",
+      """
+        old.withdrawn_at is null
+        and (new.id, new.student_id, new.pattern_id, new.garment_id, new.skill_id, new.fabric_id)
+          = (old.id, old.student_id, old.pattern_id, old.garment_id, old.skill_id, old.fabric_id)
+        and (new.score, new.minutes, new.help, new.note, new.sewn_at, new.marked_at, new.marked_by)
+          = (old.score, old.minutes, old.help, old.note, old.sewn_at, old.marked_at, old.marked_by)
+        """,
+    ),
   ]
 }

@@ -15,6 +15,7 @@ import ./fabrics
 import ./skills
 import ./patterns
 import ./garments
+import ./marks
 
 fn add_routes(edit router: http.Router<Text>) {
   accounts.add_routes(edit router)
@@ -22,6 +23,7 @@ fn add_routes(edit router: http.Router<Text>) {
   skills.add_routes(edit router)
   patterns.add_routes(edit router)
   garments.add_routes(edit router)
+  marks.add_routes(edit router)
   router.health("/healthz", () => true)
 }
 

@@ -1,5 +1,5 @@
 // These tests run the real server beside an empty database, on a simulated network and clock.
-import json
+import json { Json }
 import keys { FakeKeys }
 import server/db { Schema }
 import server/scenarios { Reply, TestClient, anonymous, as_user }
@@ -249,5 +249,108 @@ test "a garment needs a current student and a known pattern" {
     expect begin(sato, add_person("mori", "teacher")).text_at("field") == "student_id"
     expect admin().delete("/accounts/{aiko.id}").status() == 204
     expect begin(sato, aiko).text_at("field") == "student_id"
+  })
+}
+
+// ## Marks
+
+// By default, a collar that passes unaided.
+data Work is Json {
+  skill_id: Int = collar,
+  fabric_id: Int = cotton,
+  score: Int = 90,
+  minutes: Int = 45,
+  help: Text = "unaided",
+  note: Text = "",
+  sewn_at: Moment? = none,
+}
+
+fn mark(by: TestClient, garment_id: Int, work: Work = Work {}) -> Reply {
+  by.post("/garments/{garment_id}/marks", json.encode(work))
+}
+
+test "a teacher marks a part, and only its student can read the mark" {
+  with_school((sato, aiko) => {
+    id = begin(sato, aiko).int_at("id")
+    expect mark(aiko.client, id).status() == 403
+    expect mark(sato, id, Work { fabric_id: silk, help: "hint", note: "puckered" }).status() == 201
+
+    marks = aiko.client.get("/garments/{id}/marks")
+    expect marks.contains(`"fabric_id":2,"score":90,"minutes":45,"help":"hint","note":"puckered"`)
+    expect marks.int_at("items.0.marked_by") == sato.get("/me").int_at("id")
+    expect add_person("ben", "student").client.get("/garments/{id}/marks").status() == 404
+  })
+}
+
+test "a mark that can't be true is refused, with the field at fault" {
+  with_school((sato, aiko) => {
+    id = begin(sato, aiko).int_at("id")
+    for (field, work) in [
+      ("skill_id", Work { skill_id: lining }),
+      ("fabric_id", Work { fabric_id: 99 }),
+      ("score", Work { score: 101 }),
+      ("minutes", Work { minutes: 0 }),
+      ("help", Work { help: "some" }),
+      ("sewn_at", Work { sewn_at: Clock.now() + 1m }),
+      ("sewn_at", Work { sewn_at: Moment.epoch() - 1s }),
+    ] {
+      reply = mark(sato, id, work)
+      expect reply.status() == 400 and reply.text_at("field") == field
+    }
+
+    silent_on_help = `{"skill_id":1,"fabric_id":1,"score":90,"minutes":45}`
+    expect sato.post("/garments/{id}/marks", silent_on_help).text_at("field") == "help"
+    expect mark(sato, 99).status() == 404
+  })
+}
+
+test "a withdrawn mark stays on record, with who first withdrew it" {
+  with_school((sato, aiko) => {
+    id = begin(sato, aiko).int_at("id")
+    path = "/marks/{mark(sato, id).int_at("id")}/withdraw"
+    expect aiko.client.post(path, "").status() == 403
+    expect admin().post(path, "").status() == 204 and sato.post(path, "").status() == 204
+    expect aiko.client.get("/garments/{id}/marks").int_at("items.0.withdrawn_by") == 1
+  })
+}
+
+test "nothing that a mark refers to can be deleted" {
+  with_school((sato, aiko) => {
+    id = begin(sato, aiko).int_at("id")
+    expect admin().delete("/patterns/{awase}").status() == 204
+    expect admin().delete("/patterns/{hitoe}").status() == 204
+    expect mark(sato, id).status() == 201
+    for path in ["/garments/{id}", "/fabrics/{cotton}", "/patterns/{yukata}", "/skills/{collar}"] {
+      expect admin().delete(path).status() == 409
+    }
+
+    expect admin().put("/patterns/{yukata}", pattern_body(10, "yukata", [hem], [])).status() == 409
+  })
+}
+
+test "the database refuses to rewrite, restore or delete a mark" {
+  with_school((sato, aiko) => {
+    id = begin(sato, aiko).int_at("id")
+    expect mark(sato, id).int_at("id") == 1 and mark(sato, id).int_at("id") == 2
+    with db.Pool = db.new_pool(), db.Db = test_db.of_scene() {
+      db.transaction(
+        tx => tx.execute("update mark set withdrawn_at = now(), withdrawn_by = 1 where id = 2")
+      )
+      expect db.transaction(tx => tx.execute("update mark set score = 100 where id = 1")) fails _
+      expect db.transaction(
+        tx => tx.execute("update mark set withdrawn_at = null, withdrawn_by = null where id = 2")
+      ) fails _
+      expect db.transaction(tx => tx.execute("delete from mark")) fails _
+    }
+  })
+}
+
+// This runs many times, and loses a different reply inside `simulate` each time.
+test "a retry doesn't mark twice, even if a reply is lost" {
+  with_school((sato, aiko) => {
+    (id, retrying) = (begin(sato, aiko).int_at("id"), sato.with_header("idempotency-key", "k"))
+    _ = simulate(only: [:lost_reply], () => mark(retrying, id))
+    expect mark(retrying, id).status() == 201
+    expect sato.get("/garments/{id}/marks").int_at("items.size") == 1
   })
 }
