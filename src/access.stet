@@ -199,3 +199,9 @@ pub fn visible_marks(user: MaybeStaff<Text>) -> sql.Rows<Marks> {
   if user.staff is some(teacher) { return all_marks(teacher).read_only() }
   Marks.readable(user.caller.owner())
 }
+
+pub data VisibleWork { garments: sql.Rows<Garments>, marks: sql.Rows<Marks> }
+
+pub fn all_work(teacher: Teacher) -> VisibleWork {
+  VisibleWork { garments: all_garments(teacher).read_only(), marks: all_marks(teacher).read_only() }
+}

@@ -16,6 +16,7 @@ import ./skills
 import ./patterns
 import ./garments
 import ./marks
+import ./grid
 
 fn add_routes(edit router: http.Router<Text>) {
   accounts.add_routes(edit router)
@@ -24,6 +25,7 @@ fn add_routes(edit router: http.Router<Text>) {
   patterns.add_routes(edit router)
   garments.add_routes(edit router)
   marks.add_routes(edit router)
+  grid.add_routes(edit router)
   router.health("/healthz", () => true)
 }
 

@@ -1,8 +1,9 @@
 // These tests run the real server beside an empty database, on a simulated network and clock.
 import json { Json }
 import keys { FakeKeys }
+import tasks
 import server/db { Schema }
-import server/scenarios { Reply, TestClient, anonymous, as_user }
+import server/scenarios { Reply, TestClient, anonymous, as_user, day, kill, start, wait }
 import server/test_db
 
 with scenarios
@@ -352,5 +353,94 @@ test "a retry doesn't mark twice, even if a reply is lost" {
     _ = simulate(only: [:lost_reply], () => mark(retrying, id))
     expect mark(retrying, id).status() == 201
     expect sato.get("/garments/{id}/marks").int_at("items.size") == 1
+  })
+}
+
+// ## The grid
+
+// Has the student sew a new yukata, and pass these skills unaided on it. Returns the garment's id.
+fn pass(teacher: TestClient, student: Person, fabric_id: Int, skills: [Int]) -> Int {
+  id = begin(teacher, student).int_at("id")
+  for skill_id in skills {
+    expect mark(teacher, id, Work { skill_id, fabric_id }).status() == 201
+  }
+
+  id
+}
+
+// Returns the garments and the fabrics that the first student's collars have.
+fn collar_counts(teacher: TestClient) -> (Int, Int) {
+  reply = teacher.get("/grid")
+  (reply.int_at("items.0.cells.0.garments"), reply.int_at("items.0.cells.0.fabrics"))
+}
+
+test "the grid pools each student's garments by skill" {
+  with_school((sato, aiko) => {
+    ben = add_person("ben", "student")
+    _ = pass(sato, aiko, cotton, [collar, hem])
+    _ = pass(sato, aiko, silk, [collar])
+    for fabric in [cotton, silk] { _ = pass(sato, ben, fabric, [collar, hem]) }
+
+    reply = sato.get("/grid")
+    expect reply.int_at("items.size") == 2 and reply.text_at("skills.1.name") == "hem"
+    expect reply.json_at("items.0")
+      == `{"student_id":3,"name":"aiko","next_pattern_id":2,"is_ready":false,"weaknesses":[2],`
+        + `"cells":[{"skill_id":1,"garments":2,"fabrics":2,"is_mastered":true},`
+        + `{"skill_id":2,"garments":1,"fabrics":1,"is_mastered":false},`
+        + `{"skill_id":3,"garments":0,"fabrics":0,"is_mastered":false}]}`
+    expect reply.json_at("items.1.is_ready") == "true"
+    expect aiko.client.get("/grid").status() == 403
+  })
+}
+
+test "the grid comes in pages, and leaves out students who have left" {
+  with_school((sato, aiko) => {
+    for name in ["ben", "chie"] { _ = add_person(name, "student") }
+    expect admin().delete("/accounts/{aiko.id}").status() == 204
+    first = sato.get("/grid?limit=1")
+    expect first.text_at("items.0.name") == "ben"
+    expect sato.get("/grid?after={first.text_at("next")}").text_at("items.0.name") == "chie"
+  })
+}
+
+test "withdrawing a resewing's mark lets the earlier one stand again" {
+  with_school((sato, aiko) => {
+    id = pass(sato, aiko, cotton, [collar])
+    mistake = mark(sato, id, Work { score: 9 }).int_at("id")
+    expect collar_counts(sato) == (0, 0)
+    expect sato.post("/marks/{mistake}/withdraw", "").status() == 204
+    expect collar_counts(sato) == (1, 1)
+  })
+}
+
+test "teachers who mark the same part at once give it one piece of evidence" {
+  with_school((sato, aiko) => {
+    id = begin(sato, aiko).int_at("id")
+    statuses = tasks.map_index(4, i => {
+      mark(if i < 2 { copy sato } else { admin() }, id, Work { fabric_id: 1 + i % 2 }).status()
+    })
+
+    expect statuses == [201, 201, 201, 201]
+    expect collar_counts(sato) == (1, 1)
+  })
+}
+
+// Time passes quickest while the server is off.
+fn let_days_pass(days: Int) {
+  kill()
+  wait(day * days)
+  start([])
+}
+
+test "evidence grows old from when it was sewn" {
+  with_school((sato, aiko) => {
+    _ = pass(sato, aiko, cotton, [collar])
+    id = begin(sato, aiko).int_at("id")
+    expect mark(sato, id, Work { fabric_id: silk, sewn_at: Clock.now() - day * 89 }).status() == 201
+    expect collar_counts(sato) == (2, 2)
+    let_days_pass(2)
+    expect collar_counts(sato) == (1, 1)
+    let_days_pass(89)
+    expect collar_counts(sato) == (0, 0)
   })
 }

@@ -1,0 +1,43 @@
+// The student-by-skill grid, which also tells teachers who is ready to advance.
+import json { Json }
+import server/db { Tx }
+import server/http
+import server/verbs { Verbs }
+import ./access { Skill, Student, Teacher }
+import ./api { Paging }
+import ./mastery { Cell }
+import ./standings { History, Syllabus }
+
+pub fn add_routes(edit router: http.Router<Text>) { router.query("GET /grid", show_grid) }
+
+// Each row has a cell for each of `skills`, in the same order.
+data Grid is Json { skills: List<Skill>, items: List<GridRow>, next: Text? }
+
+data GridRow is Json {
+  student_id: Int,
+  name: Text,
+  next_pattern_id: Int?,
+  is_ready: Bool,
+  weaknesses: List<Int>,
+  cells: List<Cell>,
+}
+
+fn show_grid(teacher: Teacher, edit tx: Tx, paging: Paging) -> Grid {
+  syllabus = standings.load_syllabus(edit tx)
+  students = tx.page<Student>(access.students(access.all_accounts(teacher)), "id", paging.page())
+  histories = standings.load_histories(edit tx, access.all_work(teacher), students.items)
+  items = histories.map(history => grid_row(history, syllabus))
+  Grid { skills: syllabus.skills, items, next: students.next }
+}
+
+fn grid_row(history: History, syllabus: Syllabus) -> GridRow {
+  standing = history.standing(syllabus)
+  GridRow {
+    student_id: history.student.id,
+    name: history.student.name,
+    next_pattern_id: standing.next_stage(syllabus.course)?.pattern_id,
+    is_ready: standing.is_ready(syllabus.course),
+    weaknesses: standing.weaknesses(syllabus.course),
+    cells: standing.cells,
+  }
+}

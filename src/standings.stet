@@ -1,0 +1,73 @@
+// Reads the course and students' work, for the rules in mastery.stet and readiness.stet. Mastery is
+// never stored, so a new mark, a withdrawal or the passing of time shows at once.
+import sql { Row }
+import server/db { Tx }
+import ./access { Skill, Student, VisibleWork }
+import ./mastery { Attempt, Standard }
+import ./readiness { Stage, Standing }
+
+// What every student is judged against, as of one moment.
+pub data Syllabus { skills: List<Skill>, course: List<Stage>, now: Moment }
+
+pub fn load_syllabus(edit tx: Tx) -> Syllabus {
+  skills = tx.all<Skill>("select * from {access.skills()} order by id")
+  course = tx.all<Stage>("""
+    select id as pattern_id, step, name,
+      array(select requirement.skill_id from {access.requirements()}
+        where requirement.pattern_id = pattern.id order by 1) as requires,
+      array(select part.skill_id from {access.parts()}
+        where part.pattern_id = pattern.id order by 1) as exercises
+    from {access.patterns()} order by step
+    """)
+
+  Syllabus { skills, course, now: Clock.now() }
+}
+
+pub fn standard_of(skill: Skill) -> Standard {
+  Standard {
+    skill_id: skill.id,
+    garments_needed: skill.garments_needed,
+    fabrics_needed: skill.fabrics_needed,
+    recent_days: skill.recent_days,
+  }
+}
+
+// The patterns that a student has begun, and their marks, apart from any that were withdrawn.
+pub data History { student: Student, begun: List<Int> = [], attempts: List<Attempt> = [] }
+
+data BegunRow is Row { student_id: Int, pattern_id: Int }
+data AttemptRow is Row { student_id: Int, attempt: Attempt }
+
+// Returns a history for each student, in the same order.
+pub fn load_histories(edit tx: Tx, work: VisibleWork, students: [Student]) -> List<History> {
+  ids = students.map(student => student.id)
+  begun = tx.all<BegunRow>(
+    "select distinct student_id, pattern_id from {work.garments} where student_id = any({ids})"
+  )
+
+  marked = tx.all<AttemptRow>("""
+    select student_id, mark.id as mark_id, garment_id, mark.skill_id, fabric_id,
+      score, pass_score, help, sewn_at
+    from {work.marks} join {access.parts()} using (pattern_id, skill_id)
+    where student_id = any({ids}) and withdrawn_at is null
+    order by mark.id
+    """)
+
+  var histories = Map.of(students, student => (student.id, History { student }))
+  for row in begun {
+    edit history = histories.get(row.student_id) else panic("only these students were asked for")
+    history.begun.push(row.pattern_id)
+  }
+
+  for row in marked {
+    edit history = histories.get(row.student_id) else panic("only these students were asked for")
+    history.attempts.push(row.attempt)
+  }
+
+  histories.values()
+}
+
+pub fn History.standing(self, syllabus: Syllabus) -> Standing {
+  cells = syllabus.skills.map(skill => mastery.assess(@attempts, standard_of(skill), syllabus.now))
+  Standing { begun: @begun, cells }
+}
