@@ -8,6 +8,8 @@ import server/row
 import server/verbs { Verbs }
 import ./access { Pattern, Student, Teacher }
 import ./api { Added, Paging }
+import ./readiness { Standing }
+import ./standings
 
 pub fn add_routes(edit router: http.Router<Text>) {
   router.read("GET /garments", list_garments)
@@ -27,6 +29,8 @@ fn list_garments(user: MaybeStaff<Text>, filter: Filter, paging: Paging) -> Page
 data NewGarment is Json { student_id: Int, pattern_id: Int }
 
 fn begin_garment(teacher: Teacher, edit tx: Tx, new: NewGarment) -> Created<Added> {
+  claim before save_garment(pattern_id: saved) { Standing.refusal(pattern_id: saved) returned none }
+
   student = error.check_field(
     "student_id",
     tx.find<Student>(access.students(access.all_accounts(teacher)), new.student_id),
@@ -39,10 +43,23 @@ fn begin_garment(teacher: Teacher, edit tx: Tx, new: NewGarment) -> Created<Adde
     "must be a pattern's",
   )
 
-  Created(row.required(tx.execute_one<Added>("""
+  syllabus = standings.load_syllabus(edit tx)
+  history = standings.load_history(edit tx, access.all_work(teacher), student)
+  if history.standing(syllabus).refusal(syllabus.course, pattern.id) is some(refusal) {
+    fail match refusal {
+      :not_next => error.conflict("An earlier pattern comes first.", code: "not_next")
+      :skills_missing => error.conflict("A required skill isn't mastered.", code: "skills_missing")
+    }
+  }
+
+  Created(save_garment(teacher, edit tx, student.id, pattern.id))
+}
+
+fn save_garment(teacher: Teacher, edit tx: Tx, student_id: Int, pattern_id: Int) -> Added {
+  row.required(tx.execute_one<Added>("""
     insert into {access.all_garments(teacher)} (student_id, pattern_id)
-    values ({student.id}, {pattern.id}) returning id
-    """)))
+    values ({student_id}, {pattern_id}) returning id
+    """))
 }
 
 // This is for one that was begun by mistake. A foreign key refuses it once there's a mark.

@@ -444,3 +444,56 @@ test "evidence grows old from when it was sewn" {
     expect collar_counts(sato) == (0, 0)
   })
 }
+
+// ## Advancing
+
+test "a student advances once every required skill is mastered, and one pattern at a time" {
+  with_school((sato, aiko) => {
+    expect begin(sato, aiko, hitoe).text_at("code") == "not_next"
+    first = pass(sato, aiko, cotton, [collar, hem])
+    second = pass(sato, aiko, silk, [collar])
+
+    // None of these is a second piece of evidence for the hem.
+    for (id, work) in [
+      (first, Work { skill_id: hem, fabric_id: cotton, score: 100 }),
+      (second, Work { skill_id: collar, fabric_id: silk, score: 100 }),
+      (second, Work { skill_id: hem, fabric_id: silk, score: 100, help: "hint" }),
+      (second, Work { skill_id: hem, fabric_id: silk, score: 69 }),
+    ] {
+      expect mark(sato, id, work).status() == 201
+      expect begin(sato, aiko, hitoe).text_at("code") == "skills_missing"
+    }
+
+    expect mark(sato, second, Work { skill_id: hem, fabric_id: silk, score: 70 }).status() == 201
+    expect begin(sato, aiko, awase).text_at("code") == "not_next"
+    expect begin(sato, aiko, hitoe).status() == 201
+  })
+}
+
+test "each pattern's part has its own pass score" {
+  with_school((sato, aiko) => {
+    for fabric in [cotton, silk] { _ = pass(sato, aiko, fabric, [collar, hem]) }
+    id = begin(sato, aiko, hitoe).int_at("id")
+    expect mark(sato, id, Work { score: 79 }).status() == 201 and collar_counts(sato) == (2, 2)
+    expect mark(sato, id, Work { score: 80 }).status() == 201 and collar_counts(sato) == (3, 2)
+  })
+}
+
+test "when mastery lapses, a student may repeat a pattern but not advance" {
+  with_school((sato, aiko) => {
+    for fabric in [cotton, silk] { _ = pass(sato, aiko, fabric, [collar, hem]) }
+    expect begin(sato, aiko, hitoe).status() == 201
+    let_days_pass(91)
+    expect begin(sato, aiko, awase).text_at("code") == "skills_missing"
+    expect begin(sato, aiko, hitoe).status() == 201
+  })
+}
+
+test "one student's mastery doesn't advance another" {
+  with_school((sato, aiko) => {
+    ben = add_person("ben", "student")
+    for fabric in [cotton, silk] { _ = pass(sato, aiko, fabric, [collar, hem]) }
+    expect begin(sato, ben).status() == 201
+    expect begin(sato, ben, hitoe).text_at("code") == "skills_missing"
+  })
+}

@@ -67,6 +67,10 @@ pub fn load_histories(edit tx: Tx, work: VisibleWork, students: [Student]) -> Li
   histories.values()
 }
 
+pub fn load_history(edit tx: Tx, work: VisibleWork, student: Student) -> History {
+  load_histories(edit tx, work, [student])[0]
+}
+
 pub fn History.standing(self, syllabus: Syllabus) -> Standing {
   cells = syllabus.skills.map(skill => mastery.assess(@attempts, standard_of(skill), syllabus.now))
   Standing { begun: @begun, cells }
