@@ -73,6 +73,10 @@ pub fn all_accounts(teacher: Teacher) -> sql.Rows<Accounts> {
   Accounts.whole().for_staff(teacher).read_only()
 }
 
+pub fn visible_accounts(user: MaybeStaff<Text>) -> sql.Rows<Accounts> {
+  if user.staff is some(teacher) { all_accounts(teacher) } else { own_account(user.caller) }
+}
+
 pub fn Head.accounts(self) -> sql.Writable<Accounts, sql.Everyone> {
   Accounts.whole().for_staff(@teacher)
 }
@@ -204,4 +208,8 @@ pub data VisibleWork { garments: sql.Rows<Garments>, marks: sql.Rows<Marks> }
 
 pub fn all_work(teacher: Teacher) -> VisibleWork {
   VisibleWork { garments: all_garments(teacher).read_only(), marks: all_marks(teacher).read_only() }
+}
+
+pub fn visible_work(user: MaybeStaff<Text>) -> VisibleWork {
+  VisibleWork { garments: visible_garments(user), marks: visible_marks(user) }
 }

@@ -17,6 +17,7 @@ import ./patterns
 import ./garments
 import ./marks
 import ./grid
+import ./progress
 
 fn add_routes(edit router: http.Router<Text>) {
   accounts.add_routes(edit router)
@@ -26,6 +27,7 @@ fn add_routes(edit router: http.Router<Text>) {
   garments.add_routes(edit router)
   marks.add_routes(edit router)
   grid.add_routes(edit router)
+  progress.add_routes(edit router)
   router.health("/healthz", () => true)
 }
 

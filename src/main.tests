@@ -497,3 +497,33 @@ test "one student's mastery doesn't advance another" {
     expect begin(sato, ben, hitoe).text_at("code") == "skills_missing"
   })
 }
+
+// ## A student's progress
+
+test "a student sees what stands between them and the next garment" {
+  with_school((sato, aiko) => {
+    _ = pass(sato, aiko, cotton, [collar, hem])
+    _ = pass(sato, aiko, cotton, [hem])
+    id = pass(sato, aiko, silk, [collar])
+    expect mark(sato, id, Work { skill_id: hem, fabric_id: silk, help: "hands_on" }).status() == 201
+
+    reply = aiko.client.get("/students/{aiko.id}/progress")
+    expect reply.json_at("next_pattern") == `{"id":2,"name":"hitoe","requires":[1,2]}`
+    expect reply.json_at("is_ready") == "false" and reply.json_at("weaknesses") == "[2]"
+    expect reply.contains(
+      `"name":"hem","is_mastered":false,"garments":2,"fabrics":1,"more_garments":0,"more_fabrics":1`
+    )
+    expect reply.text_at("skills.1.marks.0.counts_until").starts_with("2027-05-30")
+    expect reply.json_at("skills.1.marks.2")
+      == `{"id":5,"garment_id":3,"fabric_id":2,"score":90,"verdict":"aided"}`
+  })
+}
+
+test "a student's progress is shown to teachers, and to no other student" {
+  with_school((sato, aiko) => {
+    _ = pass(sato, aiko, cotton, [collar])
+    path = "/students/{aiko.id}/progress"
+    expect sato.get(path).body == aiko.client.get(path).body
+    expect add_person("ben", "student").client.get(path).status() == 404
+  })
+}

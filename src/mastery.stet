@@ -68,6 +68,10 @@ fn Attempt.is_after(self, other: Attempt) -> Bool {
 
 fn Attempt.passes(self) -> Bool { @score >= @pass_score }
 
+pub fn Attempt.recent_until(self, standard: Standard) -> Moment {
+  @sewn_at + 24h * standard.recent_days
+}
+
 fn Attempt.is_recent(self, standard: Standard, now: Moment) -> Bool {
   now - @sewn_at <= 24h * standard.recent_days
 }
@@ -123,6 +127,30 @@ pub fn evidence(attempts: [Attempt], standard: Standard, now: Moment) -> List<At
   latest_unaided(attempts, standard.skill_id)
     .values()
     .filter(attempt => attempt.passes() and attempt.is_recent(standard, now))
+}
+
+// Whether an attempt is evidence, or else the first reason why it isn't.
+pub type Verdict = counts | aided | below_pass | too_old | resewn
+pub Verdict is Json
+
+// Returns each attempt at the skill, with its verdict.
+pub fn verdicts(attempts: [Attempt], standard: Standard, now: Moment) -> List<(Attempt, Verdict)> {
+  counted = Set.of(evidence(attempts, standard, now).map(piece => piece.mark_id))
+  attempts.filter(attempt => attempt.skill_id == standard.skill_id).map(attempt => {
+    verdict: Verdict = if counted.has(attempt.mark_id) {
+      :counts
+    } else if attempt.help is not :unaided {
+      :aided
+    } else if not attempt.passes() {
+      :below_pass
+    } else if not attempt.is_recent(standard, now) {
+      :too_old
+    } else {
+      :resewn
+    }
+
+    (attempt, verdict)
+  })
 }
 
 // ## Mastery

@@ -58,3 +58,23 @@ test "evidence lasts for exactly the skill's number of days" {
 test "another skill's marks are no evidence" {
   expect counts([Attempt { ..collar(1, 1, cotton), skill_id: 2, score: 100 }]) == (0, 0, false)
 }
+
+test "each attempt gets the reason why it doesn't count" {
+  attempts = [
+    collar(1, 1, cotton, 1h),
+    collar(2, 1, cotton),
+    Attempt { ..collar(3, 1, cotton), help: :hint },
+    Attempt { ..collar(4, 2, cotton), score: 69 },
+    collar(5, 3, cotton, 721h),
+    Attempt { ..collar(6, 1, cotton), skill_id: 2 },
+  ]
+
+  expect verdicts(attempts, collars, now).map(judged => judged.1)
+    == [:resewn, :counts, :aided, :below_pass, :too_old]
+}
+
+test "an attempt is recent until the moment that's shown" {
+  attempt = collar(1, 1, cotton)
+  expect attempt.is_recent(collars, attempt.recent_until(collars))
+  expect not attempt.is_recent(collars, attempt.recent_until(collars) + 1ms)
+}

@@ -1,0 +1,89 @@
+// What stands between one student and their next garment, and why each of their marks counts or
+// not.
+import error
+import json { Json }
+import server/db { Tx }
+import server/http { MaybeStaff }
+import server/verbs { Verbs }
+import ./access { Skill, Student }
+import ./mastery { Attempt, Verdict }
+import ./standings
+
+pub fn add_routes(edit router: http.Router<Text>) {
+  router.query("GET /students/:id/progress", show_progress)
+}
+
+data Progress is Json {
+  student_id: Int,
+  name: Text,
+  next_pattern: NextPattern?,
+  is_ready: Bool,
+  weaknesses: List<Int>,
+  skills: List<SkillProgress>,
+}
+
+data NextPattern is Json { id: Int, name: Text, requires: List<Int> }
+
+// A garment in a new fabric goes toward both `more_garments` and `more_fabrics`.
+data SkillProgress is Json {
+  skill_id: Int,
+  name: Text,
+  is_mastered: Bool,
+  garments: Int,
+  fabrics: Int,
+  more_garments: Int,
+  more_fabrics: Int,
+  marks: List<JudgedMark>,
+}
+
+data JudgedMark is Json {
+  id: Int,
+  garment_id: Int,
+  fabric_id: Int,
+  score: Int,
+  verdict: Verdict,
+  counts_until: Moment?,
+}
+
+fn show_progress(user: MaybeStaff<Text>, edit tx: Tx, id: Int) -> Progress {
+  student = error.found(tx.find<Student>(access.students(access.visible_accounts(user)), id))
+  syllabus = standings.load_syllabus(edit tx)
+  history = standings.load_history(edit tx, access.visible_work(user), student)
+  standing = history.standing(syllabus)
+  Progress {
+    student_id: student.id,
+    name: student.name,
+    next_pattern: standing.next_stage(syllabus.course).map(stage => {
+      NextPattern { id: stage.pattern_id, name: stage.name, requires: stage.requires }
+    }),
+    is_ready: standing.is_ready(syllabus.course),
+    weaknesses: standing.weaknesses(syllabus.course),
+    skills: syllabus.skills.map(skill => skill_progress(skill, history.attempts, syllabus.now)),
+  }
+}
+
+fn skill_progress(skill: Skill, attempts: [Attempt], now: Moment) -> SkillProgress {
+  standard = standings.standard_of(skill)
+  cell = mastery.assess(attempts, standard, now)
+  marks = mastery.verdicts(attempts, standard, now).map(((attempt, verdict)) => {
+    JudgedMark {
+      id: attempt.mark_id,
+      garment_id: attempt.garment_id,
+      fabric_id: attempt.fabric_id,
+      score: attempt.score,
+      verdict,
+      counts_until: if verdict is :counts { attempt.recent_until(standard) } else { none },
+    }
+  })
+
+  SkillProgress {
+    skill_id: skill.id,
+    name: skill.name,
+    is_mastered: cell.is_mastered,
+    garments: cell.garments,
+    fabrics: cell.fabrics,
+    more_garments: max(skill.garments_needed - cell.garments, 0),
+    more_fabrics: max(skill.fabrics_needed - cell.fabrics, 0),
+    marks,
+  }
+}
