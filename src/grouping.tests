@@ -1,0 +1,51 @@
+// The students are numbered from 0.
+fn needs_of(weaknesses: [List<Int>]) -> List<Need> {
+  List.filled_by(weaknesses.size, student_id => Need {
+    student_id,
+    weaknesses: weaknesses[student_id],
+  })
+}
+
+fn planned(weaknesses: [List<Int>], size: GroupSize = 4) -> List<(Int, List<Int>)> {
+  plan(needs_of(weaknesses), size).map(group => (group.skill_id, copy group.students))
+}
+
+expect planned([]).is_empty() and planned([[], []]).is_empty()
+
+test "students practice the weakness that's most widely shared" {
+  expect planned([[1, 2], [2], [], [3, 2]]) == [(2, [0, 1, 3])]
+}
+
+test "a student whose weakness nobody shares gets a lesson alone" {
+  expect planned([[1], [1], [2]]) == [(1, [0, 1]), (2, [2])]
+}
+
+test "a student who would be alone gets a partner who can be spared" {
+  expect planned([[1], [1], [1, 2], [2]]) == [(1, [0, 1]), (2, [2, 3])]
+}
+
+test "a class is split into the fewest groups, as evenly as can be" {
+  (students, size) = (each(1..40), each(2..=8))
+  sizes = planned(List.filled(students, [1]), size).map(group => group.1.size)
+  expect sizes.size == students.ceil_div(size)
+  expect sizes.all(a => sizes.all(b => a - b <= 1))
+}
+
+type FewSkills = Int where 1 <= it <= 5
+
+test "nobody is alone while a student who shares a weakness could be spared" (
+  drawn: List<Set<FewSkills>>,
+) {
+  weaknesses = drawn.map(skills => skills.map(id => Int(id)))
+  groups = planned(weaknesses)
+  for at, (_, students) in groups {
+    [alone] = students else continue
+    for other_at, (skill_id, others) in groups {
+      if other_at == at { continue }
+      expect not weaknesses[alone].has(skill_id)
+      if others.size != 2 {
+        expect not others.any(other => weaknesses[other].any(id => weaknesses[alone].has(id)))
+      }
+    }
+  }
+}
