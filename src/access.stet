@@ -81,7 +81,7 @@ pub fn Head.accounts(self) -> sql.Writable<Accounts, sql.Everyone> {
   Accounts.whole().for_staff(@teacher)
 }
 
-pub data Student is Row { id: Int, name: Text }
+pub data Student is Json, Row { id: Int, name: Text }
 
 // Narrows accounts to the students who haven't left.
 pub fn students(take accounts: sql.Rows<Accounts>) -> sql.Rows<Accounts> {

@@ -18,6 +18,7 @@ import ./garments
 import ./marks
 import ./grid
 import ./progress
+import ./lessons
 
 fn add_routes(edit router: http.Router<Text>) {
   accounts.add_routes(edit router)
@@ -28,6 +29,7 @@ fn add_routes(edit router: http.Router<Text>) {
   marks.add_routes(edit router)
   grid.add_routes(edit router)
   progress.add_routes(edit router)
+  lessons.add_routes(edit router)
   router.health("/healthz", () => true)
 }
 
