@@ -2,6 +2,7 @@
 import json { Json }
 import keys { FakeKeys }
 import tasks
+import server/access_test { Customer }
 import server/db { Schema }
 import server/scenarios { Reply, TestClient, anonymous, as_user, day, kill, start, wait }
 import server/test_db
@@ -560,4 +561,57 @@ test "groups can be limited to the students who are present" {
     reply = sato.get("/lesson-groups?student_id={students[0].id}&student_id={students[2].id}")
     expect reply.json_at("groups.0.students") == `[{"id":4,"name":"ben"},{"id":6,"name":"dai"}]`
   })
+}
+
+// ## Every route
+
+fn with_course(scene: fn()) {
+  with_server(() => {
+    add_course()
+    scene()
+  })
+}
+
+fn set_up_student(name: Str) -> Customer {
+  (student, teacher) =
+    (add_person(name, "student"), add_person("teacher of {name}", "teacher").client)
+  for fabric_id in [cotton, silk] {
+    id = begin(teacher, student).int_at("id")
+    for skill_id in [collar, hem] {
+      _ = mark(teacher, id, Work { skill_id, fabric_id, note: "a note for {name}" })
+    }
+  }
+
+  step = 40 + student.id
+  _ = admin().post("/patterns", pattern_body(step, "haori", [lining], requires: [hem]))
+  _ = student.client.get("/students/{student.id}/progress")
+  _ = student.client.get("/garments?student_id={student.id}")
+  Customer {
+    people: [student.client],
+    staff: [admin(), teacher],
+    staff_only: [
+      "/accounts/*",
+      "/grid",
+      "/lesson-groups",
+      "/marks/*",
+      "POST DELETE /garments/*",
+      "POST PUT DELETE /skills/*",
+      "POST DELETE /fabrics/*",
+      "POST PUT DELETE /patterns/*",
+    ],
+    refused: [
+      (student.client, "POST PUT DELETE /*"),
+      (teacher, "POST PUT DELETE /* except /garments/* /marks/*"),
+    ],
+  }
+}
+
+// This finds each route by itself, including any that's added later.
+test "each route keeps students apart, and keeps each role to its own work" {
+  set_time_limit(5m)
+  access_test.run(with_course, set_up_student, [
+    :shared("/skills/*"),
+    :shared("/fabrics/*"),
+    :shared("/patterns/*"),
+  ])
 }
