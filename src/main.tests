@@ -1,6 +1,7 @@
 // These tests run the real server beside an empty database, on a simulated network and clock.
 import json { Json }
 import keys { FakeKeys }
+import random
 import tasks
 import server/access_test { Customer }
 import server/db { Schema }
@@ -560,6 +561,99 @@ test "groups can be limited to the students who are present" {
     students = ["ben", "chie", "dai"].map(name => add_student_with(sato, name, mastered: [collar]))
     reply = sato.get("/lesson-groups?student_id={students[0].id}&student_id={students[2].id}")
     expect reply.json_at("groups.0.students") == `[{"id":4,"name":"ben"},{"id":6,"name":"dai"}]`
+  })
+}
+
+// ## A plain model
+// It's written from the rules in NOTES.md for `add_course`, and calls none of the server's code.
+
+data ModelGarment { id: Int, student_id: Int, pattern_id: Int }
+
+data ModelMark { id: Int, garment_id: Int, work: Work, days_ago: Int }
+
+data Model { garments: List<ModelGarment> = [], marks: List<ModelMark> = [] }
+
+// Returns the fabric of each of the student's garments that's evidence for the skill.
+fn Model.fabrics(self, student_id: Int, skill_id: Int) -> List<Int> {
+  @garments.filter(garment => garment.student_id == student_id).filter_map(garment => {
+    latest = try @marks
+      .filter(one => one.garment_id == garment.id and one.work.skill_id == skill_id)
+      .filter(one => one.work.help == "unaided")
+      .max_by(one => (-one.days_ago, one.id))
+    pass_score = if garment.pattern_id == yukata { 70 } else { 80 }
+    if latest.days_ago < 90 and latest.work.score >= pass_score {
+      latest.work.fabric_id
+    } else {
+      none
+    }
+  })
+}
+
+fn Model.has_mastered(self, student_id: Int, skill_id: Int) -> Bool {
+  fabrics = @fabrics(student_id, skill_id)
+  fabrics.has(cotton) and fabrics.has(silk)
+}
+
+fn Model.may_begin(self, student_id: Int, pattern_id: Int) -> Bool {
+  begun = @garments.filter(one => one.student_id == student_id).map(one => one.pattern_id)
+  if pattern_id == yukata or begun.has(pattern_id) { return true }
+  required: List<Int> = if pattern_id == hitoe { [collar, hem] } else { [collar] }
+  begun.has(pattern_id - 1) and required.all(skill_id => @has_mastered(student_id, skill_id))
+}
+
+fn Model.expect_grid(self, reply: Reply, students: [Person]) {
+  for at, student in students {
+    for column, skill_id in [collar, hem, lining] {
+      (cell, fabrics) = ("items.{at}.cells.{column}", @fabrics(student.id, skill_id))
+      expect reply.int_at("{cell}.garments") == fabrics.size
+      expect reply.int_at("{cell}.fabrics") == Set.of(fabrics).size
+      expect reply.json_at("{cell}.is_mastered") == "{@has_mastered(student.id, skill_id)}"
+    }
+  }
+}
+
+test "through a term of random work, the server agrees with the model" {
+  set_time_limit(120s)
+  seed = each(1..=3)
+  with_school((sato, aiko) => {
+    (students, today) = ([copy aiko, add_person("ben", "student")], Clock.now())
+    var rng = random.new(u64(seed)), model = Model {}
+    for _ in 0..150 {
+      roll = rng.below(10)
+      if roll < 3 or model.garments.is_empty() {
+        (student, pattern_id) = (students[rng.below(2)], 1 + rng.below(3))
+        reply = begin(sato, student, pattern_id)
+        expect reply.status() == if model.may_begin(student.id, pattern_id) { 201 } else { 409 }
+        if reply.status() == 201 {
+          model.garments.push(ModelGarment {
+            id: reply.int_at("id"),
+            student_id: student.id,
+            pattern_id,
+          })
+        }
+      } else if roll < 9 or model.marks.is_empty() {
+        garment = model.garments[rng.below(model.garments.size)]
+        days_ago = [0, 0, 1, 89, 91][rng.below(5)]
+        work = Work {
+          skill_id: 1 + rng.below(if garment.pattern_id == awase { 3 } else { 2 }),
+          fabric_id: 1 + rng.below(2),
+          score: [69, 70, 80, 90, 100][rng.below(5)],
+          help: if rng.below(6) == 0 { "hint" } else { "unaided" },
+          sewn_at: today - day * days_ago,
+        }
+
+        id = mark(sato, garment.id, work).int_at("id")
+        model.marks.push(ModelMark { id, garment_id: garment.id, work, days_ago })
+      } else {
+        withdrawn = model.marks.remove(rng.below(model.marks.size))
+        expect sato.post("/marks/{withdrawn.id}/withdraw", "").status() == 204
+      }
+
+      model.expect_grid(sato.get("/grid"), students)
+    }
+
+    // The term was long enough to try advancing, and not only refusals.
+    expect model.garments.any(garment => garment.pattern_id != yukata)
   })
 }
 
