@@ -15,3 +15,19 @@
 5. Everyone in my lesson group shares its weakness, the group is small, and if I have a weakness I'm in exactly one group.
 6. No other student sees my work, and no student can change a mark.
 7. A mark is never rewritten or lost. A mistaken one is withdrawn, and stays on record.
+
+## Other rules
+- Of two sewings of a part with the same `sewn_at`, the one that was marked last stands.
+- A mark counts through exactly `recent_days` times 24 hours after `sewn_at`, which can't be in the future or before 1970.
+- A score equal to the pass score passes. A failure on one garment doesn't cancel a pass on another.
+- Each mark names its own fabric, since a lining's may differ from the rest of the garment's.
+- Withdrawing a mark lets the sewing before it stand again. A withdrawal is final, and repeating one changes nothing.
+- A change to a skill or a pass score applies at once, to old marks too. No garment that was begun is taken back.
+- The next pattern is the lowest step that the student hasn't begun, so a pattern that's inserted early in the course becomes everyone's next. The current garment needn't be finished first.
+- A weakness is an unmastered skill that the next pattern requires. Once a student has begun every pattern, it's any unmastered skill that the course exercises. A student who is ready has none.
+- A student practices their most widely shared weakness, unless another one gives a lone student company. Someone with no partner gets a group of one, as does the odd one out among pairs.
+- `/lesson-groups` ignores a `student_id` that isn't a current student's.
+- Two skills, or two fabrics, can't have names that differ only in case, character width or the spaces around them.
+- A part that has been marked can't be dropped from its pattern. A pattern that names an unknown skill gets 409.
+- A closed account can't sign in or be reopened. Its student leaves the grid and the groups, and has no progress page, but teachers still see their garments and marks. The first head's account can't be closed.
+- Any teacher may mark any student's work, and withdraw any mark.

@@ -1,3 +1,72 @@
 # Kimono Sewing Progress
 
-An HTTP service on Postgres for a sewing school. It pools the marks on whole garments into evidence for separate skills.
+An HTTP service on Postgres for a sewing school. Teachers mark each part of the garments that students sew. The service pools those marks into a student-by-skill grid, tells each student what stands between them and their next garment, and suggests small lesson groups that share a weakness.
+
+- A **skill**, such as collars, is mastered with passing, unaided work on `garments_needed` different garments and `fabrics_needed` different fabrics, sewn in the last `recent_days`.
+- A **pattern** is a kind of garment, such as a yukata. It has a `step` in the course, the skills that it `requires`, and one **part** for each skill that it exercises, with its own `pass_score`.
+- A **garment** is one physical piece. A student may repeat any pattern that they've begun, and may begin the next one once all that it requires is mastered.
+- A **mark** records one sewing of one part. If a part is resewn, its latest unaided sewing stands.
+
+NOTES.md has the finer rules, and the questions that the spec left open.
+
+## Running it
+
+It needs Postgres 14 or later. `with-database` starts a development database. To use your own, set `DATABASE_URL` and run the program directly. It creates its tables, and listens on `HOST` and `PORT`, which default to 127.0.0.1:8080. Set `HOSTS` to any public names that it answers to.
+
+    stet build
+    export ADMIN_TOKEN=$(openssl rand -hex 16)
+    kit/bin/with-database tmp/main &
+
+Once it's listening, this sets up a small course, and marks a student's first collar:
+
+    api() { curl -s "127.0.0.1:8080$1" -H "Authorization: Bearer $ADMIN_TOKEN" ${2:+--json} ${2:+"$2"}; echo; }
+    api /skills '{"name": "collar", "garments_needed": 2, "fabrics_needed": 2, "recent_days": 180}'
+    api /fabrics '{"name": "cotton"}'
+    api /patterns '{"step": 1, "name": "yukata", "requires": [], "parts": [{"skill_id": 1, "name": "bachi-eri", "pass_score": 70}]}'
+    api /patterns '{"step": 2, "name": "hitoe", "requires": [1], "parts": [{"skill_id": 1, "name": "hiro-eri", "pass_score": 80}]}'
+    api /accounts '{"name": "Aiko", "role": "student"}'
+    api /garments '{"student_id": 2, "pattern_id": 1}'
+    api /garments/1/marks '{"skill_id": 1, "fabric_id": 1, "score": 85, "minutes": 90, "help": "unaided"}'
+    api /students/2/progress
+    api /grid
+    api /lesson-groups
+
+## Routes
+
+Send a token as `Authorization: Bearer …`. The roles are `student`, `teacher` and `head`, and each may do what those before it may. `ADMIN_TOKEN` signs in the first head. A student sees only their own work.
+
+| Route | Least role | What it does |
+|-|-|-|
+| `GET /me` | student | Shows the caller's account |
+| `GET /skills`, `/fabrics`, `/patterns` | student | Lists the course |
+| `GET /garments?student_id=`, `/garments/:id/marks` | student | Lists work |
+| `GET /students/:id/progress` | student | Shows the next pattern, the `weaknesses` in its way, the `more_garments` and `more_fabrics` that each skill needs, and each mark's verdict: `counts`, `aided`, `below_pass`, `too_old` or `resewn` |
+| `GET /grid` | teacher | Shows each student's skills, and who `is_ready` to advance |
+| `GET /lesson-groups?size=&student_id=` | teacher | Suggests groups of up to `size` (2 to 8, by default 4). Repeat `student_id` to group only those who are present |
+| `POST /garments` | teacher | Begins a garment, or refuses with 409 `not_next` or `skills_missing` |
+| `DELETE /garments/:id` | teacher | Deletes one that has never been marked |
+| `POST /garments/:id/marks` | teacher | Marks a part. `score` is 0 to 100, and `help` is `unaided`, `hint`, `demonstration` or `hands_on`. `note` and `sewn_at` (RFC 3339, by default now) are optional |
+| `POST /marks/:id/withdraw` | teacher | Stops a mistaken mark from counting |
+| `GET /accounts` | teacher | Lists the accounts |
+| `POST /accounts`, `POST /accounts/:id/token`, `DELETE /accounts/:id` | head | Adds an account, replaces its token, or closes it |
+| `POST /skills`, `/fabrics`, `/patterns`, and `DELETE` with `/:id` | head | Adds one, or deletes one that's unused |
+| `PUT /skills/:id`, `/patterns/:id` | head | Replaces one, with the same body as its `POST` |
+
+Adding something replies with its `id`. Lists and the grid come in pages of up to 100 `items`: pass `next` as `?after=` for more. An optional field with no value is left out. To retry a write safely, send it with an `Idempotency-Key` header.
+
+## What's proved, and what's tested
+
+Proved, for any marks, course and students that the rules are given, as long as no two marks or students share an id:
+- A mark is evidence exactly when it's for that skill, unaided, passing and recent, and its part hasn't since been resewn unaided.
+- A garment gives a skill one piece of evidence at most, however often the part is resewn.
+- A skill is mastered exactly when its evidence has enough garments and enough different fabrics.
+- A student is cleared for a new pattern exactly when it's their next, and each skill that it requires is mastered. The route that begins a garment only saves it once that pattern has been cleared.
+- No lesson group is empty or over its size, and everyone in it has its weakness. Each student with a weakness is in exactly one, and nobody else is in any.
+
+The database refuses to rewrite or delete a mark, or to let a pattern require a skill that no earlier one exercises.
+
+Only tested:
+- Reading the right rows for those rules, including leaving out withdrawn marks, and writing the replies. The server is compared with a plain model over random terms, and run with 250 students whose teachers mark at once.
+- Who may see and change what, on every route.
+- The verdicts and counts on a student's progress, and which skills are weaknesses at the end of the course.
+- That groups are even, and that few students are left alone.
