@@ -676,8 +676,8 @@ fn set_up_student(name: Str) -> Customer {
     }
   }
 
-  step = 40 + student.id
-  _ = admin().post("/patterns", pattern_body(step, "haori", [lining], requires: [hem]))
+  haori = pattern_body(40 + student.id, "haori", [collar, lining], requires: [collar, hem])
+  _ = admin().put("/patterns/{admin().post("/patterns", haori).int_at("id")}", haori)
   _ = student.client.get("/students/{student.id}/progress")
   _ = student.client.get("/garments?student_id={student.id}")
   Customer {
