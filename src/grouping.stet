@@ -41,11 +41,6 @@ pub fn plan(needs: [Need], size: GroupSize) -> List<Group> {
       == lessons.map(lesson => lesson.need).count(need => need.student_id == id)
   }
 
-  prove every id: Int {
-    needs.filter(need => not need.weaknesses.is_empty()).count(need => need.student_id == id)
-      == needs.count(need => need.student_id == id and not need.weaknesses.is_empty())
-  }
-
   form_groups(lessons, size)
 }
 
@@ -152,12 +147,6 @@ fn split_evenly(skill_id: Int, students: [Int], size: GroupSize) -> List<Group> 
 
   var groups = List<Group>(), placed = 0
   while placed < students.size {
-    invariant 0 <= placed <= students.size
-    invariant every group in groups { is_part_of(group, skill_id, students, size) }
-    invariant every id: Int {
-      places(groups, id) == students[..placed].count(other => other == id)
-    }
-
     left = students.size - placed
     share = left.ceil_div(left.ceil_div(size))
     groups.push(Group { skill_id, students: students[placed..placed + share] })

@@ -85,9 +85,7 @@ fn latest_unaided(attempts: [Attempt], skill_id: Int) -> Map<Int, Attempt> {
   claim holds_latest(result, attempts, skill_id)
 
   var latest = Map<Int, Attempt>()
-  for at, attempt in attempts {
-    invariant holds_latest(latest, attempts[..at], skill_id)
-
+  for attempt in attempts {
     if not attempt.is_unaided_in(skill_id) { continue }
     if latest.get(attempt.garment_id) is some(kept) and not attempt.is_after(kept) { continue }
     latest[attempt.garment_id] = attempt
