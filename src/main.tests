@@ -530,6 +530,35 @@ test "a student's progress is shown to teachers, and to no other student" {
   })
 }
 
+// Returns how many more garments and fabrics the student is told that their collars need.
+fn collar_shortfall(student: Person) -> (Int, Int) {
+  reply = student.client.get("/students/{student.id}/progress")
+  (reply.int_at("skills.0.more_garments"), reply.int_at("skills.0.more_fabrics"))
+}
+
+test "a student is judged by the numbers that the school set for the skill" {
+  with_school((sato, aiko) => {
+    expect admin().put("/skills/{collar}", skill_body("collar", 3, 2, 30)).status() == 204
+    expect collar_shortfall(aiko) == (3, 2)
+    for fabric in [cotton, silk] { _ = pass(sato, aiko, fabric, [collar, hem]) }
+    expect collar_shortfall(aiko) == (1, 0)
+    expect begin(sato, aiko, hitoe).text_at("code") == "skills_missing"
+
+    // A third collar is too old, until the school takes older work.
+    id = begin(sato, aiko).int_at("id")
+    expect mark(sato, id, Work { sewn_at: Clock.now() - day * 31 }).status() == 201
+    expect begin(sato, aiko, hitoe).text_at("code") == "skills_missing"
+
+    expect admin().put("/skills/{collar}", skill_body("collar", 2, 3, 32)).status() == 204
+    expect collar_counts(sato) == (3, 2) and collar_shortfall(aiko) == (0, 1)
+    expect begin(sato, aiko, hitoe).text_at("code") == "skills_missing"
+
+    expect admin().put("/skills/{collar}", skill_body("collar", 3, 2, 32)).status() == 204
+    expect collar_shortfall(aiko) == (0, 0)
+    expect begin(sato, aiko, hitoe).status() == 201
+  })
+}
+
 // ## Lesson groups
 
 // Adds a student who has begun a yukata, and mastered these skills.

@@ -62,7 +62,23 @@ fn show_progress(user: MaybeStaff<Text>, edit tx: Tx, id: Int) -> Progress {
   }
 }
 
+spec fn is_shortfall(more: Int, so_far: Int, needed: Int) -> Bool {
+  if so_far >= needed { more == 0 } else { so_far + more == needed }
+}
+
 fn skill_progress(skill: Skill, attempts: [Attempt], now: Moment) -> SkillProgress {
+  // A student is shown the same cell as their teachers are.
+  spec shown = mastery.assess(attempts, standings.standard_of(skill), now)
+  claim result.skill_id == skill.id and result.name == skill.name
+  claim result.is_mastered == shown.is_mastered
+  claim result.garments == shown.garments and result.fabrics == shown.fabrics
+
+  claim is_shortfall(result.more_garments, result.garments, skill.garments_needed)
+  claim is_shortfall(result.more_fabrics, result.fabrics, skill.fabrics_needed)
+
+  // Nobody is told that nothing is left to do for a skill that holds them back, or the reverse.
+  claim result.is_mastered == (result.more_garments == 0 and result.more_fabrics == 0)
+
   standard = standings.standard_of(skill)
   cell = mastery.assess(attempts, standard, now)
   marks = mastery.verdicts(attempts, standard, now).map(((attempt, verdict)) => {

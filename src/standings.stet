@@ -24,6 +24,12 @@ pub fn load_syllabus(edit tx: Tx) -> Syllabus {
 }
 
 pub fn standard_of(skill: Skill) -> Standard {
+  // Students are judged by the numbers that the school set.
+  claim result.skill_id == skill.id
+  claim result.garments_needed == skill.garments_needed
+  claim result.fabrics_needed == skill.fabrics_needed
+  claim result.recent_days == skill.recent_days
+
   Standard {
     skill_id: skill.id,
     garments_needed: skill.garments_needed,
@@ -72,6 +78,22 @@ pub fn load_history(edit tx: Tx, work: VisibleWork, student: Student) -> History
 }
 
 pub fn History.standing(self, syllabus: Syllabus) -> Standing {
+  claim result.begun == @begun
+
+  // Each skill has one cell, which judges all of this history's marks by that skill's standard.
+  claim result.cells.size == syllabus.skills.size
+  claim every at, skill in syllabus.skills {
+    result.cells[at] == mastery.assess(@attempts, standard_of(skill), syllabus.now)
+  }
+
+  // Nobody masters a skill on fewer garments or fabrics than the school asks for.
+  claim every at, skill in syllabus.skills {
+    cell = result.cells[at]
+    if cell.is_mastered {
+      cell.garments >= skill.garments_needed and cell.fabrics >= skill.fabrics_needed
+    }
+  }
+
   cells = syllabus.skills.map(skill => mastery.assess(@attempts, standard_of(skill), syllabus.now))
   Standing { begun: @begun, cells }
 }
