@@ -31,6 +31,16 @@ fn show_grid(teacher: Teacher, edit tx: Tx, paging: Paging) -> Grid {
 }
 
 fn grid_row(history: History, syllabus: Syllabus) -> GridRow {
+  spec judged = history.standing(syllabus)
+  claim result.student_id == history.student.id and result.name == history.student.name
+  claim result.next_pattern_id == judged.next_stage(syllabus.course)?.pattern_id
+  claim result.weaknesses == judged.weaknesses(syllabus.course)
+  claim result.cells == judged.cells
+
+  // The grid calls a student ready exactly when they wouldn't be refused their next pattern.
+  claim result.is_ready
+    == (result.next_pattern_id is some(next) and judged.refusal(syllabus.course, next) is none)
+
   standing = history.standing(syllabus)
   GridRow {
     student_id: history.student.id,

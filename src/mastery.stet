@@ -131,8 +131,36 @@ pub fn evidence(attempts: [Attempt], standard: Standard, now: Moment) -> List<At
 pub type Verdict = counts | aided | below_pass | too_old | resewn
 pub Verdict is Json
 
+spec fn is_true_of(
+  verdict: Verdict,
+  attempt: Attempt,
+  attempts: [Attempt],
+  standard: Standard,
+  now: Moment,
+) -> Bool {
+  is_unaided = attempt.help is :unaided
+  is_pass = attempt.score >= attempt.pass_score
+  is_recent = now - attempt.sewn_at <= 24h * standard.recent_days
+  match verdict {
+    :counts => is_evidence(attempt, attempts, standard, now)
+    :aided => not is_unaided
+    :below_pass => is_unaided and not is_pass
+    :too_old => is_unaided and is_pass and not is_recent
+    :resewn => is_unaided
+      and is_pass
+      and is_recent
+      and any other in attempts { other.help is :unaided and is_resewing_of(other, attempt) }
+  }
+}
+
 // Returns each attempt at the skill, with its verdict.
 pub fn verdicts(attempts: [Attempt], standard: Standard, now: Moment) -> List<(Attempt, Verdict)> {
+  claim result.map(judged => judged.0)
+    == attempts.filter(attempt => attempt.skill_id == standard.skill_id)
+  claim every judged in result {
+    if has_own_id(judged.0, attempts) { is_true_of(judged.1, judged.0, attempts, standard, now) }
+  }
+
   counted = Set.of(evidence(attempts, standard, now).map(piece => piece.mark_id))
   attempts.filter(attempt => attempt.skill_id == standard.skill_id).map(attempt => {
     verdict: Verdict = if counted.has(attempt.mark_id) {

@@ -7,7 +7,7 @@ import server/http { MaybeStaff }
 import server/verbs { Verbs }
 import ./access { Skill, Student }
 import ./mastery { Attempt, Verdict }
-import ./standings
+import ./standings { History, Syllabus }
 
 pub fn add_routes(edit router: http.Router<Text>) {
   router.query("GET /students/:id/progress", show_progress)
@@ -49,10 +49,34 @@ fn show_progress(user: MaybeStaff<Text>, edit tx: Tx, id: Int) -> Progress {
   student = error.found(tx.find<Student>(access.students(access.visible_accounts(user)), id))
   syllabus = standings.load_syllabus(edit tx)
   history = standings.load_history(edit tx, access.visible_work(user), student)
+  progress_of(history, syllabus)
+}
+
+fn progress_of(history: History, syllabus: Syllabus) -> Progress {
+  spec judged = history.standing(syllabus)
+  claim result.student_id == history.student.id and result.name == history.student.name
+  claim result.weaknesses == judged.weaknesses(syllabus.course)
+  claim match judged.next_stage(syllabus.course) {
+    some(stage) => result.next_pattern is some(next)
+      and next.id == stage.pattern_id
+      and next.name == stage.name
+      and next.requires == stage.requires
+    none => result.next_pattern is none
+  }
+
+  claim result.skills.size == syllabus.skills.size
+  claim every at, skill in syllabus.skills {
+    result.skills[at] == skill_progress(skill, history.attempts, syllabus.now)
+  }
+
+  // A student is told that they're ready exactly when they wouldn't be refused their next pattern.
+  claim result.is_ready
+    == (result.next_pattern is some(next) and judged.refusal(syllabus.course, next.id) is none)
+
   standing = history.standing(syllabus)
   Progress {
-    student_id: student.id,
-    name: student.name,
+    student_id: history.student.id,
+    name: history.student.name,
     next_pattern: standing.next_stage(syllabus.course).map(stage => {
       NextPattern { id: stage.pattern_id, name: stage.name, requires: stage.requires }
     }),
@@ -78,6 +102,23 @@ fn skill_progress(skill: Skill, attempts: [Attempt], now: Moment) -> SkillProgre
 
   // Nobody is told that nothing is left to do for a skill that holds them back, or the reverse.
   claim result.is_mastered == (result.more_garments == 0 and result.more_fabrics == 0)
+
+  // Each mark is listed with its own verdict, and one that counts says for how long.
+  spec judged = mastery.verdicts(attempts, standings.standard_of(skill), now)
+  claim result.marks.size == judged.size
+  claim every at, mark in result.marks {
+    (attempt, verdict) = judged[at]
+    mark.id == attempt.mark_id
+      and mark.garment_id == attempt.garment_id
+      and mark.fabric_id == attempt.fabric_id
+      and mark.score == attempt.score
+      and mark.verdict == verdict
+      and if verdict is :counts {
+        mark.counts_until == attempt.sewn_at + 24h * skill.recent_days
+      } else {
+        mark.counts_until is none
+      }
+  }
 
   standard = standings.standard_of(skill)
   cell = mastery.assess(attempts, standard, now)

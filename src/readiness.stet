@@ -75,6 +75,16 @@ pub fn Standing.refusal(self, course: [Stage], pattern_id: Int) -> Refusal? {
 pub fn Standing.weaknesses(self, course: [Stage]) -> List<Int> {
   claim every skill_id in result { not has_mastered(self, skill_id) }
   claim if @next_stage(course) is some(next) { result == @unmastered(next.requires) }
+  claim if @next_stage(course) is none {
+    every skill_id: Int {
+      result.has(skill_id)
+        == (not has_mastered(self, skill_id)
+          and any stage in course { stage.exercises.has(skill_id) })
+    }
+  }
+
+  // Someone who is held back is always told why, and someone who is ready has nothing to practice.
+  claim if @next_stage(course) is not none { result.is_empty() == @is_ready(course) }
 
   if @next_stage(course) is some(next) { return @unmastered(next.requires) }
   @unmastered(Set.of(course.flat_map(stage => copy stage.exercises)).keys().sorted())
