@@ -44,8 +44,27 @@ pub data History { student: Student, begun: List<Int> = [], attempts: List<Attem
 data BegunRow is Row { student_id: Int, pattern_id: Int }
 data AttemptRow is Row { student_id: Int, attempt: Attempt }
 
+// It has all of that student's rows, and nobody else's.
+spec fn has_own_work(history: History, begun: [BegunRow], marked: [AttemptRow]) -> Bool {
+  id = history.student.id
+  history.begun == begun.filter(row => row.student_id == id).map(row => row.pattern_id)
+    and history.attempts == marked.filter(row => row.student_id == id).map(row => row.attempt)
+}
+
 // Returns a history for each student, in the same order.
 pub fn load_histories(edit tx: Tx, work: VisibleWork, students: [Student]) -> List<History> {
+  claim if succeeds and students.all_distinct(student => student.id) {
+    result.map(history => history.student) == students
+  }
+
+  claim if succeeds {
+    any Tx.all<BegunRow> returned begun {
+      any Tx.all<AttemptRow> returned marked {
+        every history in result { has_own_work(history, begun, marked) }
+      }
+    }
+  }
+
   ids = students.map(student => student.id)
   begun = tx.all<BegunRow>(
     "select distinct student_id, pattern_id from {work.garments} where student_id = any({ids})"
@@ -58,6 +77,16 @@ pub fn load_histories(edit tx: Tx, work: VisibleWork, students: [Student]) -> Li
     where student_id = any({ids}) and withdrawn_at is null
     order by mark.id
     """)
+
+  histories_of(students, begun, marked)
+}
+
+fn histories_of(students: [Student], begun: [BegunRow], marked: [AttemptRow]) -> List<History> {
+  claim if students.all_distinct(student => student.id) {
+    result.map(history => history.student) == students
+  }
+
+  claim every history in result { has_own_work(history, begun, marked) }
 
   var histories = Map.of(students, student => (student.id, History { student }))
   for row in begun {
@@ -74,6 +103,13 @@ pub fn load_histories(edit tx: Tx, work: VisibleWork, students: [Student]) -> Li
 }
 
 pub fn load_history(edit tx: Tx, work: VisibleWork, student: Student) -> History {
+  claim if succeeds {
+    result.student == student
+      and any Tx.all<BegunRow> returned begun {
+        any Tx.all<AttemptRow> returned marked { has_own_work(result, begun, marked) }
+      }
+  }
+
   load_histories(edit tx, work, [student])[0]
 }
 
