@@ -176,12 +176,17 @@ Garments is tables.OfMember {
   member_column = "student_id"
 }
 
-pub fn all_garments(teacher: Teacher) -> sql.Writable<Garments, sql.Everyone> {
+pub fn all_garments(teacher: Teacher) -> sql.Rows<Garments> {
+  Garments.whole().for_staff(teacher).read_only()
+}
+
+// A claim in main.stet says which functions may call this.
+pub fn writable_garments(teacher: Teacher) -> sql.Writable<Garments, sql.Everyone> {
   Garments.whole().for_staff(teacher)
 }
 
 pub fn visible_garments(user: MaybeStaff<Text>) -> sql.Rows<Garments> {
-  if user.staff is some(teacher) { return all_garments(teacher).read_only() }
+  if user.staff is some(teacher) { return all_garments(teacher) }
   Garments.readable(user.caller.owner())
 }
 
@@ -207,7 +212,7 @@ pub fn visible_marks(user: MaybeStaff<Text>) -> sql.Rows<Marks> {
 pub data VisibleWork { garments: sql.Rows<Garments>, marks: sql.Rows<Marks> }
 
 pub fn all_work(teacher: Teacher) -> VisibleWork {
-  VisibleWork { garments: all_garments(teacher).read_only(), marks: all_marks(teacher).read_only() }
+  VisibleWork { garments: all_garments(teacher), marks: all_marks(teacher).read_only() }
 }
 
 pub fn visible_work(user: MaybeStaff<Text>) -> VisibleWork {

@@ -31,6 +31,27 @@ data NewGarment is Json { student_id: Int, pattern_id: Int }
 fn begin_garment(teacher: Teacher, edit tx: Tx, new: NewGarment) -> Created<Added> {
   claim before save_garment(pattern_id: saved) { Standing.refusal(pattern_id: saved) returned none }
 
+  // What's saved is for the student and the pattern that were asked for.
+  claim before save_garment(_, _, student_id, pattern_id) {
+    (any Tx.find<Student, sql.Rows<access.Accounts>, Int>(_, _, id) returned some(found) {
+      id == new.student_id and found.id == student_id
+    })
+      and any Tx.find<Pattern, sql.Rows<Pattern>, Int>(_, _, id) returned some(found) {
+        id == new.pattern_id and found.id == pattern_id
+      }
+  }
+
+  // Nobody who is ready is held back, once their work has been read.
+  claim save_garment called or not any standings.load_history returned history {
+    any standings.load_syllabus returned syllabus {
+      any Tx.find<Pattern> returned some(pattern) {
+        history.standing(syllabus).refusal(syllabus.course, pattern.id) is none
+      }
+    }
+  }
+
+  claim save_garment.calls.size <= 1
+
   student = error.check_field(
     "student_id",
     tx.find<Student>(access.students(access.all_accounts(teacher)), new.student_id),
@@ -57,12 +78,12 @@ fn begin_garment(teacher: Teacher, edit tx: Tx, new: NewGarment) -> Created<Adde
 
 fn save_garment(teacher: Teacher, edit tx: Tx, student_id: Int, pattern_id: Int) -> Added {
   row.required(tx.execute_one<Added>("""
-    insert into {access.all_garments(teacher)} (student_id, pattern_id)
+    insert into {access.writable_garments(teacher)} (student_id, pattern_id)
     values ({student_id}, {pattern_id}) returning id
     """))
 }
 
 // This is for one that was begun by mistake. A foreign key refuses it once there's a mark.
 fn delete_garment(teacher: Teacher, edit tx: Tx, id: Int) {
-  tx.must_change("delete from {access.all_garments(teacher)} where id = {id}")
+  tx.must_change("delete from {access.writable_garments(teacher)} where id = {id}")
 }

@@ -19,6 +19,20 @@ import ./marks
 import ./grid
 import ./progress
 import ./lessons
+import ./standings
+
+// Whichever route saves a garment, its student was cleared for its pattern. That was judged from
+// their own history, and from the course, as both were read in the same transaction.
+claim before garments.save_garment(_, _, student_id, pattern_id) inside db.change {
+  any standings.load_syllabus returned syllabus {
+    any standings.load_history returned history {
+      history.student.id == student_id
+        and history.standing(syllabus).refusal(syllabus.course, pattern_id) is none
+    }
+  }
+}
+
+claim never uses access.writable_garments except [garments.save_garment, garments.delete_garment]
 
 fn add_routes(edit router: http.Router<Text>) {
   accounts.add_routes(edit router)

@@ -10,6 +10,12 @@ import ./readiness { Stage, Standing }
 pub data Syllabus { skills: List<Skill>, course: List<Stage>, now: Moment }
 
 pub fn load_syllabus(edit tx: Tx) -> Syllabus {
+  claim if succeeds {
+    Tx.all<Skill> returned result.skills
+      and Tx.all<Stage> returned result.course
+      and Clock.now returned result.now
+  }
+
   skills = tx.all<Skill>("select * from {access.skills()} order by id")
   course = tx.all<Stage>("""
     select id as pattern_id, step, name,
