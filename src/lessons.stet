@@ -3,9 +3,9 @@ import json { Json }
 import server/db { Tx }
 import server/http
 import server/verbs { Verbs }
-import ./access { Student, Teacher }
-import ./grouping { GroupSize, Need }
-import ./standings
+import ./access { Skill, Student, Teacher }
+import ./grouping { Group, GroupSize, Need }
+import ./standings { Syllabus }
 
 pub fn add_routes(edit router: http.Router<Text>) {
   router.query("GET /lesson-groups", show_groups)
@@ -21,22 +21,91 @@ data LessonGroup is Json { skill_id: Int, skill: Text, students: List<Student> }
 const batch_size = 100
 
 fn show_groups(teacher: Teacher, edit tx: Tx, wanted: Wanted) -> LessonGroups {
+  // The reply is the plan for the needs of the students who were read, in the size that's wanted.
+  claim if succeeds {
+    any Tx.all<Student> returned students {
+      any standings.load_syllabus returned syllabus {
+        any load_needs(_, _, asked, against) returned needs {
+          asked == students
+            and against == syllabus
+            and result.groups
+              == with_names(grouping.plan(needs, wanted.size), students, syllabus.skills)
+        }
+      }
+    }
+  }
+
   var rows = access.students(access.all_accounts(teacher))
   if not wanted.student_id.is_empty() { rows = rows.where("id = any({wanted.student_id})") }
   students = tx.all<Student>("select id, name from {rows} order by id")
   syllabus = standings.load_syllabus(edit tx)
+  needs = load_needs(teacher, edit tx, students, syllabus)
+  LessonGroups { groups: with_names(grouping.plan(needs, wanted.size), students, syllabus.skills) }
+}
+
+// It has the weaknesses in a history that was read for its own student.
+spec fn is_from_own_history(need: Need, syllabus: Syllabus) -> Bool {
+  any standings.load_histories returned histories {
+    any history in histories {
+      history.student.id == need.student_id
+        and need.weaknesses == history.standing(syllabus).weaknesses(syllabus.course)
+    }
+  }
+}
+
+fn load_needs(
+  teacher: Teacher,
+  edit tx: Tx,
+  students: [Student],
+  syllabus: Syllabus,
+) -> List<Need> {
+  // No student is lost or repeated between batches.
+  claim if succeeds and students.all_distinct(student => student.id) {
+    result.map(need => need.student_id) == students.map(student => student.id)
+  }
+
+  claim if succeeds {
+    every need in result { is_from_own_history(need, syllabus) }
+  }
 
   var needs = List<Need>()
   for batch in students.chunks(batch_size) {
-    for history in standings.load_histories(edit tx, access.all_work(teacher), batch) {
-      weaknesses = history.standing(syllabus).weaknesses(syllabus.course)
-      needs.push(Need { student_id: history.student.id, weaknesses })
+    invariant needs.size <= students.size or not students.all_distinct(student => student.id)
+    invariant if students.all_distinct(student => student.id) {
+      _rest.remaining().flat_map(later => later) == students[needs.size..]
+        and needs.map(need => need.student_id) == students[..needs.size].map(student => student.id)
     }
+
+    prove if students.all_distinct(student => student.id) {
+      batch == students[needs.size..needs.size + batch.size]
+    }
+
+    prove if students.all_distinct(student => student.id) {
+      batch.all_distinct(student => student.id)
+    }
+
+    histories = standings.load_histories(edit tx, access.all_work(teacher), batch)
+    needs.append(histories.map(history => {
+      weaknesses = history.standing(syllabus).weaknesses(syllabus.course)
+      Need { student_id: history.student.id, weaknesses }
+    }))
   }
 
-  skill_names = Map.of(syllabus.skills, skill => (skill.id, copy skill.name))
+  needs
+}
+
+fn with_names(groups: [Group], students: [Student], skills: [Skill]) -> List<LessonGroup> {
+  claim result.size == groups.size
+  claim every at, named in result {
+    named.skill_id == groups[at].skill_id
+      and named.students.map(student => student.id) == groups[at].students
+      and (every student in named.students { students.has(student) })
+      and any skill in skills { skill.id == named.skill_id and skill.name == named.skill }
+  }
+
+  skill_names = Map.of(skills, skill => (skill.id, copy skill.name))
   by_id = Map.of(students, student => (student.id, copy student))
-  groups = grouping.plan(needs, wanted.size).map(group => {
+  groups.map(group => {
     LessonGroup {
       skill_id: group.skill_id,
       skill: skill_names.get(group.skill_id) else panic("a pattern only names skills that exist"),
@@ -45,6 +114,4 @@ fn show_groups(teacher: Teacher, edit tx: Tx, wanted: Wanted) -> LessonGroups {
       ),
     }
   })
-
-  LessonGroups { groups }
 }
