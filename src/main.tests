@@ -7,6 +7,7 @@ import server/access_test { Customer }
 import server/db { Schema }
 import server/scenarios { Reply, TestClient, anonymous, as_user, day, kill, start, wait }
 import server/test_db
+import ./model
 
 with scenarios
 
@@ -593,96 +594,199 @@ test "groups can be limited to the students who are present" {
   })
 }
 
-// ## A plain model
-// It's written from the rules in NOTES.md for `add_course`, and calls none of the server's code.
+// ## A random term
+// Each step is taken on the server and in model.tests, and then their replies are compared.
 
-data ModelGarment { id: Int, student_id: Int, pattern_id: Int }
+data Term {
+  school: model.School,
+  teacher: TestClient,
+  people: List<Person>,
+  rng: random.Rng,
+  today: Moment,
+  seen: Set<Text> = Set(),  // what the term has come across, to show that it wasn't too quiet
+}
 
-data ModelMark { id: Int, garment_id: Int, work: Work, days_ago: Int }
+// Each skill and each part has numbers of its own, so that one can't pass for another.
+fn begin_term(seed: Int) -> Term {
+  skills: List<model.Skill> = [
+    model.Skill {
+      id: collar,
+      name: "collar",
+      garments_needed: 3,
+      fabrics_needed: 2,
+      recent_days: 90,
+    },
+    model.Skill { id: hem, name: "hem", garments_needed: 2, fabrics_needed: 1, recent_days: 30 },
+    model.Skill {
+      id: lining,
+      name: "lining",
+      garments_needed: 1,
+      fabrics_needed: 2,
+      recent_days: 200,
+    },
+  ]
 
-data Model { garments: List<ModelGarment> = [], marks: List<ModelMark> = [] }
+  // The ids of the patterns aren't in the order of their steps.
+  patterns: List<model.Pattern> = [
+    model_pattern(1, step: 10, [(collar, 70), (hem, 60)], requires: []),
+    model_pattern(2, step: 30, [(collar, 80), (hem, 75), (lining, 65)], requires: [collar, hem]),
+    model_pattern(3, step: 20, [(hem, 65), (lining, 70)], requires: [hem]),
+  ]
 
-// Returns the fabric of each of the student's garments that's evidence for the skill.
-fn Model.fabrics(self, student_id: Int, skill_id: Int) -> List<Int> {
-  @garments.filter(garment => garment.student_id == student_id).filter_map(garment => {
-    latest = try @marks
-      .filter(one => one.garment_id == garment.id and one.work.skill_id == skill_id)
-      .filter(one => one.work.help == "unaided")
-      .max_by(one => (-one.days_ago, one.id))
-    pass_score = if garment.pattern_id == yukata { 70 } else { 80 }
-    if latest.days_ago < 90 and latest.work.score >= pass_score {
-      latest.work.fabric_id
+  for skill in skills {
+    expect admin().post("/skills", body_of_skill(skill)).int_at("id") == skill.id
+  }
+
+  for one in patterns {
+    expect admin().post("/patterns", body_of_pattern(one)).int_at("id") == one.id
+  }
+
+  expect ["cotton", "silk", "wool"].map(add_fabric) == [1, 2, 3]
+
+  names = ["aiko", "ben", "chie", "dai"]
+  people = names.map(name => add_person(name, "student"))
+  students = List.filled_by(names.size, at => model.Student { id: people[at].id, name: names[at] })
+  today = Clock.now().round_down(1s) - 1s
+  Term {
+    school: model.School { now: today, skills, patterns, students },
+    teacher: add_person("sato", "teacher").client,
+    people,
+    rng: random.new(u64(seed)),
+    today,
+  }
+}
+
+fn model_pattern(id: Int, step: Int, pass_scores: [(Int, Int)], requires: [Int]) -> model.Pattern {
+  parts =
+    pass_scores.map(((skill_id, pass_score)) => model.Part { skill_id, name: "part", pass_score })
+  model.Pattern { id, step, name: "pattern {id}", parts, requires }
+}
+
+fn body_of_skill(skill: model.Skill) -> Text {
+  skill_body(skill.name, skill.garments_needed, skill.fabrics_needed, skill.recent_days)
+}
+
+fn body_of_pattern(pattern: model.Pattern) -> Text {
+  json.object()
+    .put("step", pattern.step)
+    .put("name", pattern.name)
+    .put("parts", pattern.parts)
+    .put("requires", pattern.requires)
+    .finish()
+}
+
+fn pick<T: Copy>(edit rng: random.Rng, items: [T]) -> T { items[rng.below(items.size)] }
+
+fn Term.person(self, student: model.Student) -> Person {
+  @people.first_where(person => person.id == student.id) else panic("each student has a client")
+}
+
+fn Term.begin_garment(edit self, student: model.Student) {
+  @school.now = Clock.now()
+  pattern_id = pick(edit @rng, @school.patterns).id
+  reply = begin(@teacher, @person(student), pattern_id)
+  if @school.refusal(student, pattern_id) is some(code) {
+    expect reply.status() == 409 and reply.text_at("code") == code
+    @seen.add(code)
+    return
+  }
+
+  expect reply.status() == 201
+  if not @school.has_begun(student, pattern_id)
+      and not @school.pattern(pattern_id).requires.is_empty() {
+    @seen.add("advanced")
+  }
+
+  garment = model.Garment { id: reply.int_at("id"), student_id: student.id, pattern_id }
+  @school.garments.push(garment)
+  if @rng.below(4) > 0 {
+    for part in @school.pattern(pattern_id).parts { @mark_part(garment, part) }
+  }
+}
+
+// Scores and dates fall on both sides of the limits, and dates are often tied.
+fn Term.mark_part(edit self, garment: model.Garment, part: model.Part) {
+  days = @school.skills[part.skill_id - 1].recent_days
+  work = Work {
+    skill_id: part.skill_id,
+    fabric_id: 1 + @rng.below(3),
+    score: part.pass_score + pick(edit @rng, [-1, 0, 0, 5, 10, 15]),
+    help: if @rng.below(7) > 0 {
+      "unaided"
     } else {
-      none
-    }
+      pick(edit @rng, ["hint", "demonstration", "hands_on"])
+    },
+  }
+
+  sewn_at = @today - day * pick(edit @rng, [0, 0, 0, 1, 10, days - 1, days])
+  @school.marks.push(model.Mark {
+    id: mark(@teacher, garment.id, Work { ..copy work, sewn_at }).int_at("id"),
+    garment,
+    skill_id: work.skill_id,
+    fabric_id: work.fabric_id,
+    score: work.score,
+    is_aided: work.help != "unaided",
+    sewn_at,
   })
 }
 
-fn Model.has_mastered(self, student_id: Int, skill_id: Int) -> Bool {
-  fabrics = @fabrics(student_id, skill_id)
-  fabrics.has(cotton) and fabrics.has(silk)
+fn Term.sew_again(edit self, student: model.Student) {
+  garments = @school.garments.filter(garment => garment.student_id == student.id)
+  garment = @rng.choice(garments) else return
+  @mark_part(garment, pick(edit @rng, @school.pattern(garment.pattern_id).parts))
 }
 
-fn Model.may_begin(self, student_id: Int, pattern_id: Int) -> Bool {
-  begun = @garments.filter(one => one.student_id == student_id).map(one => one.pattern_id)
-  if pattern_id == yukata or begun.has(pattern_id) { return true }
-  required: List<Int> = if pattern_id == hitoe { [collar, hem] } else { [collar] }
-  begun.has(pattern_id - 1) and required.all(skill_id => @has_mastered(student_id, skill_id))
-}
-
-fn Model.expect_grid(self, reply: Reply, students: [Person]) {
-  for at, student in students {
-    for column, skill_id in [collar, hem, lining] {
-      (cell, fabrics) = ("items.{at}.cells.{column}", @fabrics(student.id, skill_id))
-      expect reply.int_at("{cell}.garments") == fabrics.size
-      expect reply.int_at("{cell}.fabrics") == Set.of(fabrics).size
-      expect reply.json_at("{cell}.is_mastered") == "{@has_mastered(student.id, skill_id)}"
-    }
+fn Term.withdraw(edit self, student: model.Student) {
+  marks = @school.marks.filter(one => one.garment.student_id == student.id)
+  id = @rng.choice(marks)?.id else return
+  expect @teacher.post("/marks/{id}/withdraw", "").status() == 204
+  for edit one in @school.marks {
+    if one.id == id { one.is_withdrawn = true }
   }
+}
+
+fn Term.compare(edit self, student: model.Student) {
+  @school.now = Clock.now()
+  expect json.decode_strict<model.Grid>(@teacher.get("/grid").body) == @school.grid()
+
+  progress = @school.progress(student)
+  shown = @person(student).client.get("/students/{student.id}/progress")
+  expect json.decode_strict<model.Progress>(shown.body) == progress
+  for skill in progress.skills { @seen.extend(skill.marks.map(one => copy one.verdict)) }
+  if progress.next_pattern is none { @seen.add("finished") }
+
+  // Half of the time, this student is away.
+  (size, is_away) = (2 + @rng.below(3), @rng.below(2) == 0)
+  present = @school.students.filter(other => not is_away or other != student)
+  listed = if is_away { present.map(other => "&student_id={other.id}").join("") } else { "" }
+  reply = @teacher.get("/lesson-groups?size={size}{listed}")
+  groups = json.decode_strict<model.Groups>(reply.body).groups
+  @school.expect_groups(groups, present, size)
+  if groups.any(group => group.students.size > 1) { @seen.add("company") }
 }
 
 test "through a term of random work, the server agrees with the model" {
   set_time_limit(120s)
   seed = each(1..=3)
-  with_school((sato, aiko) => {
-    (students, today) = ([copy aiko, add_person("ben", "student")], Clock.now())
-    var rng = random.new(u64(seed)), model = Model {}
-    for _ in 0..150 {
-      roll = rng.below(10)
-      if roll < 3 or model.garments.is_empty() {
-        (student, pattern_id) = (students[rng.below(2)], 1 + rng.below(3))
-        reply = begin(sato, student, pattern_id)
-        expect reply.status() == if model.may_begin(student.id, pattern_id) { 201 } else { 409 }
-        if reply.status() == 201 {
-          model.garments.push(ModelGarment {
-            id: reply.int_at("id"),
-            student_id: student.id,
-            pattern_id,
-          })
-        }
-      } else if roll < 9 or model.marks.is_empty() {
-        garment = model.garments[rng.below(model.garments.size)]
-        days_ago = [0, 0, 1, 89, 91][rng.below(5)]
-        work = Work {
-          skill_id: 1 + rng.below(if garment.pattern_id == awase { 3 } else { 2 }),
-          fabric_id: 1 + rng.below(2),
-          score: [69, 70, 80, 90, 100][rng.below(5)],
-          help: if rng.below(6) == 0 { "hint" } else { "unaided" },
-          sewn_at: today - day * days_ago,
-        }
-
-        id = mark(sato, garment.id, work).int_at("id")
-        model.marks.push(ModelMark { id, garment_id: garment.id, work, days_ago })
-      } else {
-        withdrawn = model.marks.remove(rng.below(model.marks.size))
-        expect sato.post("/marks/{withdrawn.id}/withdraw", "").status() == 204
+  with_server(() => {
+    var term = begin_term(seed)
+    for _ in 0..200 {
+      student = pick(edit term.rng, term.school.students)
+      match term.rng.below(10) {
+        0..=5 => term.begin_garment(student)
+        6..=8 => term.sew_again(student)
+        else => term.withdraw(student)
       }
 
-      model.expect_grid(sato.get("/grid"), students)
+      term.compare(student)
     }
 
-    // The term was long enough to try advancing, and not only refusals.
-    expect model.garments.any(garment => garment.pattern_id != yukata)
+    for event in [
+      "counts", "aided", "below_pass", "too_old", "resewn",
+      "not_next", "skills_missing", "advanced", "finished", "company",
+    ] {
+      expect term.seen.has(event)
+    }
   })
 }
 

@@ -1,0 +1,217 @@
+// A slow, plain school, for main.tests to compare the server with. It's written from the rules in
+// NOTES.md and README.md, and must import none of the server's code.
+import json { Json }
+
+pub data Skill is Json {
+  id: Int,
+  name: Text,
+  garments_needed: Int,
+  fabrics_needed: Int,
+  recent_days: Int,
+}
+
+pub data Part is Json { skill_id: Int, name: Text, pass_score: Int }
+
+pub data Pattern is Json { id: Int, step: Int, name: Text, parts: List<Part>, requires: List<Int> }
+
+pub data Student is Json { id: Int, name: Text }
+pub data Garment { id: Int, student_id: Int, pattern_id: Int }
+
+pub data Mark {
+  id: Int,
+  garment: Garment,
+  skill_id: Int,
+  fabric_id: Int,
+  score: Int,
+  is_aided: Bool,
+  sewn_at: Moment,
+  is_withdrawn: Bool = false,
+}
+
+pub data School {
+  now: Moment,
+  skills: List<Skill>,
+  patterns: List<Pattern>,
+  students: List<Student>,
+  garments: List<Garment> = [],
+  marks: List<Mark> = [],
+}
+
+// ## Mastery
+
+pub fn School.pattern(self, id: Int) -> Pattern {
+  @patterns.first_where(pattern => pattern.id == id) else panic("the model has no such pattern")
+}
+
+fn School.marks_of(self, student: Student, skill: Skill) -> List<Mark> {
+  @marks.filter(mark => {
+    mark.garment.student_id == student.id and mark.skill_id == skill.id and not mark.is_withdrawn
+  })
+}
+
+fn last_moment(mark: Mark, skill: Skill) -> Moment { mark.sewn_at + 24h * skill.recent_days }
+
+fn School.verdict(self, student: Student, skill: Skill, mark: Mark) -> Text {
+  part = @pattern(mark.garment.pattern_id).parts.first_where(part => part.skill_id == skill.id)
+    else panic("a part that has been marked stays in its pattern")
+  latest = @marks_of(student, skill)
+    .filter(other => other.garment == mark.garment and not other.is_aided)
+    .max_by(other => (other.sewn_at, other.id))
+
+  if mark.is_aided { return "aided" }
+  if mark.score < part.pass_score { return "below_pass" }
+  if @now > last_moment(mark, skill) { return "too_old" }
+  if latest?.id == mark.id { "counts" } else { "resewn" }
+}
+
+pub data Cell is Json { skill_id: Int, garments: Int, fabrics: Int, is_mastered: Bool }
+
+fn School.cell(self, student: Student, skill: Skill) -> Cell {
+  counted = @marks_of(student, skill).filter(mark => @verdict(student, skill, mark) == "counts")
+  garments = Set.of(counted.map(mark => mark.garment.id)).size
+  fabrics = Set.of(counted.map(mark => mark.fabric_id)).size
+  is_mastered = garments >= skill.garments_needed and fabrics >= skill.fabrics_needed
+  Cell { skill_id: skill.id, garments, fabrics, is_mastered }
+}
+
+// ## Advancing
+
+pub fn School.has_begun(self, student: Student, pattern_id: Int) -> Bool {
+  @garments.any(garment => garment.student_id == student.id and garment.pattern_id == pattern_id)
+}
+
+pub fn School.next_pattern(self, student: Student) -> Pattern? {
+  @patterns.sorted_by(one => one.step).first_where(one => not @has_begun(student, one.id))
+}
+
+pub fn School.weaknesses(self, student: Student) -> List<Int> {
+  wanted = @skills.filter(skill => match @next_pattern(student) {
+    some(next) => next.requires.has(skill.id)
+    none => @patterns.any(pattern => pattern.parts.any(part => part.skill_id == skill.id))
+  })
+
+  wanted.filter(skill => not @cell(student, skill).is_mastered).map(skill => skill.id)
+}
+
+fn School.is_ready(self, student: Student) -> Bool {
+  @next_pattern(student) is not none and @weaknesses(student).is_empty()
+}
+
+// Returns the code of the 409, if they may not begin the pattern.
+pub fn School.refusal(self, student: Student, pattern_id: Int) -> Text? {
+  if @has_begun(student, pattern_id) { return none }
+  if @next_pattern(student)?.id != pattern_id { return "not_next" }
+  if @is_ready(student) { none } else { "skills_missing" }
+}
+
+// ## Replies
+
+pub data Grid is Json { skills: List<Skill>, items: List<GridRow> }
+
+pub data GridRow is Json {
+  student_id: Int,
+  name: Text,
+  next_pattern_id: Int?,
+  is_ready: Bool,
+  weaknesses: List<Int>,
+  cells: List<Cell>,
+}
+
+pub fn School.grid(self) -> Grid {
+  items = @students.map(student => GridRow {
+    student_id: student.id,
+    name: student.name,
+    next_pattern_id: @next_pattern(student)?.id,
+    is_ready: @is_ready(student),
+    weaknesses: @weaknesses(student),
+    cells: @skills.map(skill => @cell(student, skill)),
+  })
+
+  Grid { skills: @skills, items }
+}
+
+pub data Progress is Json {
+  student_id: Int,
+  name: Text,
+  next_pattern: NextPattern?,
+  is_ready: Bool,
+  weaknesses: List<Int>,
+  skills: List<SkillProgress>,
+}
+
+pub data NextPattern is Json { id: Int, name: Text, requires: List<Int> }
+
+pub data SkillProgress is Json {
+  skill_id: Int,
+  name: Text,
+  is_mastered: Bool,
+  garments: Int,
+  fabrics: Int,
+  more_garments: Int,
+  more_fabrics: Int,
+  marks: List<JudgedMark>,
+}
+
+pub data JudgedMark is Json {
+  id: Int,
+  garment_id: Int,
+  fabric_id: Int,
+  score: Int,
+  verdict: Text,
+  counts_until: Moment?,
+}
+
+pub fn School.progress(self, student: Student) -> Progress {
+  Progress {
+    student_id: student.id,
+    name: student.name,
+    next_pattern: @next_pattern(student).map(next => {
+      NextPattern { id: next.id, name: next.name, requires: next.requires }
+    }),
+    is_ready: @is_ready(student),
+    weaknesses: @weaknesses(student),
+    skills: @skills.map(skill => @skill_progress(student, skill)),
+  }
+}
+
+fn School.skill_progress(self, student: Student, skill: Skill) -> SkillProgress {
+  cell = @cell(student, skill)
+  SkillProgress {
+    skill_id: skill.id,
+    name: skill.name,
+    is_mastered: cell.is_mastered,
+    garments: cell.garments,
+    fabrics: cell.fabrics,
+    more_garments: skill.garments_needed - min(cell.garments, skill.garments_needed),
+    more_fabrics: skill.fabrics_needed - min(cell.fabrics, skill.fabrics_needed),
+    marks: @marks_of(student, skill).map(mark => {
+      verdict = @verdict(student, skill, mark)
+      JudgedMark {
+        id: mark.id,
+        garment_id: mark.garment.id,
+        fabric_id: mark.fabric_id,
+        score: mark.score,
+        counts_until: if verdict == "counts" { last_moment(mark, skill) } else { none },
+        verdict,
+      }
+    }),
+  }
+}
+
+pub data Groups is Json { groups: List<Group> }
+pub data Group is Json { skill_id: Int, skill: Text, students: List<Student> }
+
+// Many groupings are right, so this judges the server's and doesn't make its own.
+pub fn School.expect_groups(self, groups: [Group], present: [Student], size: Int) {
+  placed = groups.flat_map(group => copy group.students).sorted_by(student => student.id)
+  expect placed == present.filter(student => not @weaknesses(student).is_empty())
+  for group in groups {
+    expect 1 <= group.students.size <= size
+    expect group.students.all(student => @weaknesses(student).has(group.skill_id))
+    expect @skills.any(skill => skill.id == group.skill_id and skill.name == group.skill)
+
+    // Those who practice one skill are split no further than the size asks for.
+    alike = groups.filter(other => other.skill_id == group.skill_id)
+    expect alike.size == alike.sum(other => other.students.size).ceil_div(size)
+  }
+}
