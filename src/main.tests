@@ -5,7 +5,9 @@ import random
 import tasks
 import server/access_test { Customer }
 import server/db { Schema }
-import server/scenarios { Reply, TestClient, anonymous, as_user, day, kill, start, wait }
+import server/scenarios {
+  Reply, TestClient, anonymous, as_user, day, kill, move_clock, start, wait,
+}
 import server/test_db
 import ./model
 
@@ -745,6 +747,81 @@ fn Term.withdraw(edit self, student: model.Student) {
   }
 }
 
+fn Term.delete_garment(edit self, student: model.Student) {
+  garment = @school.garments.last_where(one => one.student_id == student.id) else return
+  is_marked = @school.marks.any(one => one.garment == garment)
+  expect @teacher.delete("/garments/{garment.id}").status() == if is_marked { 409 } else { 204 }
+  if not is_marked { @school.garments.retain(one => one != garment) }
+}
+
+fn Term.change_skill(edit self) {
+  edit skill = @school.skills[@rng.below(@school.skills.size)]
+  skill.garments_needed = 1 + @rng.below(4)
+  skill.fabrics_needed = 1 + @rng.below(3)
+  skill.recent_days = pick(edit @rng, [10, 30, 90, 200])
+  expect admin().put("/skills/{skill.id}", body_of_skill(skill)).status() == 204
+}
+
+fn Term.change_pass_score(edit self) {
+  var pattern = pick(edit @rng, @school.patterns)
+  at = @rng.below(pattern.parts.size)
+  pattern.parts[at].pass_score = pick(edit @rng, [60, 65, 70, 75, 80])
+  @save_pattern(pattern)
+}
+
+// Gives a pattern another step, other parts or other required skills, or adds a new one anywhere
+// in the course.
+fn Term.change_pattern(edit self) {
+  var pattern = pick(edit @rng, @school.patterns)
+  (step, skill_id) = (5 * (1 + @rng.below(8)), 1 + @rng.below(3))
+  match @rng.below(4) {
+    0 => pattern.step = step
+    1 => pattern.requires = [collar, hem, lining].filter(_ => @rng.below(2) == 0)
+    2 => if pattern.parts.size > 1 and pattern.parts.any(part => part.skill_id == skill_id) {
+      pattern.parts.retain(part => part.skill_id != skill_id)
+    } else if not pattern.parts.any(part => part.skill_id == skill_id) {
+      pattern.parts.push(model.Part { skill_id, name: "part", pass_score: 70 })
+    }
+    else => pattern = model.Pattern { ..pattern, id: unsaved, step }
+  }
+
+  @save_pattern(pattern)
+}
+
+const unsaved = 0
+
+fn Term.save_pattern(edit self, take pattern: model.Pattern) {
+  (is_new, body) = (pattern.id == unsaved, body_of_pattern(pattern))
+  reply = if is_new {
+    admin().post("/patterns", body)
+  } else {
+    admin().put("/patterns/{pattern.id}", body)
+  }
+
+  if @school.patterns_with(pattern) is none {
+    expect reply.status() == 409
+    return
+  }
+
+  expect reply.status() == if is_new { 201 } else { 204 }
+  if is_new { pattern.id = reply.int_at("id") }
+  @school.patterns = @school.patterns_with(pattern) else panic("it was just allowed")
+}
+
+fn Term.pass_days(edit self) {
+  by = day * pick(edit @rng, [1, 9, 20])
+  move_clock(by)
+  @today += by
+}
+
+// Notes the change as seen only if it made a difference to where some student stands.
+fn Term.change(edit self, what: Str, make: fn(edit Term)) {
+  before = @school.grid().items
+  make(edit self)
+  @school.now = Clock.now()
+  if @school.grid().items != before { @seen.add(what) }
+}
+
 fn Term.compare(edit self, student: model.Student) {
   @school.now = Clock.now()
   expect json.decode_strict<model.Grid>(@teacher.get("/grid").body) == @school.grid()
@@ -770,12 +847,19 @@ test "through a term of random work, the server agrees with the model" {
   seed = each(1..=3)
   with_server(() => {
     var term = begin_term(seed)
-    for _ in 0..200 {
+    for step in 0..400 {
       student = pick(edit term.rng, term.school.students)
-      match term.rng.below(10) {
-        0..=5 => term.begin_garment(student)
-        6..=8 => term.sew_again(student)
-        else => term.withdraw(student)
+
+      // The course and the date stay as they are at first, so that some students get to its end.
+      match term.rng.below(if step < 200 { 22 } else { 32 }) {
+        0..=12 => term.begin_garment(student)
+        13..=18 => term.sew_again(student)
+        19..=20 => term.change("withdrawal", same => same.withdraw(student))
+        21 => term.delete_garment(student)
+        22..=23 => term.change("skill", same => same.change_skill())
+        24..=25 => term.change("pass score", same => same.change_pass_score())
+        26..=29 => term.change("pattern", same => same.change_pattern())
+        else => term.change("time", same => same.pass_days())
       }
 
       term.compare(student)
@@ -784,6 +868,7 @@ test "through a term of random work, the server agrees with the model" {
     for event in [
       "counts", "aided", "below_pass", "too_old", "resewn",
       "not_next", "skills_missing", "advanced", "finished", "company",
+      "withdrawal", "skill", "pass score", "pattern", "time",
     ] {
       expect term.seen.has(event)
     }

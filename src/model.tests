@@ -14,6 +14,8 @@ pub data Part is Json { skill_id: Int, name: Text, pass_score: Int }
 
 pub data Pattern is Json { id: Int, step: Int, name: Text, parts: List<Part>, requires: List<Int> }
 
+fn Pattern.exercises(self, skill_id: Int) -> Bool { @parts.any(part => part.skill_id == skill_id) }
+
 pub data Student is Json { id: Int, name: Text }
 pub data Garment { id: Int, student_id: Int, pattern_id: Int }
 
@@ -87,7 +89,7 @@ pub fn School.next_pattern(self, student: Student) -> Pattern? {
 pub fn School.weaknesses(self, student: Student) -> List<Int> {
   wanted = @skills.filter(skill => match @next_pattern(student) {
     some(next) => next.requires.has(skill.id)
-    none => @patterns.any(pattern => pattern.parts.any(part => part.skill_id == skill.id))
+    none => @patterns.any(pattern => pattern.exercises(skill.id))
   })
 
   wanted.filter(skill => not @cell(student, skill).is_mastered).map(skill => skill.id)
@@ -102,6 +104,28 @@ pub fn School.refusal(self, student: Student, pattern_id: Int) -> Text? {
   if @has_begun(student, pattern_id) { return none }
   if @next_pattern(student)?.id != pattern_id { return "not_next" }
   if @is_ready(student) { none } else { "skills_missing" }
+}
+
+// ## Changing the course
+
+// Returns the patterns with this one added or replaced, or none if that has to be refused.
+pub fn School.patterns_with(self, new: Pattern) -> List<Pattern>? {
+  others = @patterns.filter(pattern => pattern.id != new.id)
+  if others.any(other => other.step == new.step) { return none }
+
+  marked = @marks.filter(mark => mark.garment.pattern_id == new.id)
+  if not marked.all(mark => new.exercises(mark.skill_id)) { return none }
+
+  patterns = others + [copy new]
+  for later in patterns {
+    for skill_id in later.requires {
+      if not patterns.any(earlier => earlier.step < later.step and earlier.exercises(skill_id)) {
+        return none
+      }
+    }
+  }
+
+  patterns
 }
 
 // ## Replies
