@@ -9,6 +9,7 @@ import server/scenarios {
   Reply, TestClient, anonymous, as_user, day, kill, move_clock, start, wait,
 }
 import server/test_db
+import server/two_worlds
 import ./model
 
 with scenarios
@@ -593,6 +594,62 @@ test "groups can be limited to the students who are present" {
     students = ["ben", "chie", "dai"].map(name => add_student_with(sato, name, mastered: [collar]))
     reply = sato.get("/lesson-groups?student_id={students[0].id}&student_id={students[2].id}")
     expect reply.json_at("groups.0.students") == `[{"id":4,"name":"ben"},{"id":6,"name":"dai"}]`
+  })
+}
+
+test "a student who has left is in no group and has no progress, but their work is kept" {
+  with_school((sato, aiko) => {
+    id = pass(sato, aiko, cotton, [collar])
+    ben = add_student_with(sato, "ben", mastered: [collar])
+    expect admin().delete("/accounts/{aiko.id}").status() == 204
+    for query in [
+      "",
+      "?student_id={aiko.id}&student_id={ben.id}&student_id={ben.id}&student_id=1",
+    ] {
+      expect sato.get("/lesson-groups{query}").json_at("groups")
+        == `[{"skill_id":2,"skill":"hem","students":[{"id":4,"name":"ben"}]}]`
+    }
+
+    expect sato.get("/lesson-groups?student_id={aiko.id}").json_at("groups") == "[]"
+    expect sato.get("/students/{aiko.id}/progress").status() == 404
+    expect aiko.client.get("/garments/{id}/marks").status() == 401
+    expect sato.get("/garments?student_id={aiko.id}").int_at("items.0.id") == id
+    expect sato.get("/garments/{id}/marks").int_at("items.size") == 1
+  })
+}
+
+// ## Privacy
+
+// Ben has work of his own, so his pages have something to show. It's all saved before the secret,
+// since a later id would tell him how many rows the school had added in between (NOTES.md).
+test "no reply to a student depends on another student's work" {
+  set_time_limit(5m)
+  secret = each("garment", "mark", "score", "withdrawal")
+  two_worlds.run(with_course, worlds => {
+    sato = add_person("sato", "teacher").client
+    (aiko, ben) = (add_student_with(sato, "aiko", [collar]), add_student_with(sato, "ben", [hem]))
+    id = begin(sato, aiko).int_at("id")
+    mark_id = mark(sato, id, Work { skill_id: hem }).int_at("id")
+    (owner, outsiders) = (aiko.client, [ben.client, anonymous()])
+    _ = match secret {
+      "garment" => worlds.secretly(owner, outsiders, () => begin(sato, aiko))
+      "mark" => worlds.secretly(owner, outsiders, () => mark(sato, id, Work { note: "crooked" }))
+      "score" => worlds.secretly_either(
+        owner,
+        outsiders,
+        () => mark(sato, id, Work { skill_id: hem, score: 100 }),
+        () => mark(sato, id, Work { skill_id: hem, score: 5, help: "hands_on" }),
+      )
+      else => worlds.secretly(owner, outsiders, () => sato.post("/marks/{mark_id}/withdraw", ""))
+    }
+
+    worlds.also_get([
+      "/students/{aiko.id}/progress",
+      "/garments/{id}/marks",
+      "/garments/{id + 1}/marks",
+      "/garments?student_id={aiko.id}&limit=1",
+      "/garments?limit=2",
+    ])
   })
 }
 
