@@ -2,6 +2,7 @@
 import json { Json }
 import keys { FakeKeys }
 import random
+import sql
 import tasks
 import server/access_test { Customer }
 import server/db { Schema }
@@ -349,6 +350,71 @@ test "the database refuses to rewrite, restore or delete a mark" {
       ) fails _
       expect db.transaction(tx => tx.execute("delete from mark")) fails _
     }
+  })
+}
+
+// The rule lists the columns, so it would miss one that's added later. This finds them by itself.
+test "the database refuses a withdrawal that changes anything else about the mark" {
+  with_school((sato, aiko) => {
+    ben = add_person("ben", "student")
+    for fabric in [cotton, silk] { _ = pass(sato, aiko, fabric, [collar, hem]) }
+    expect begin(sato, aiko, hitoe).int_at("id") == 3 and begin(sato, ben).int_at("id") == 4
+
+    // Each of these leaves a row that the table's own constraints would accept.
+    changes: List<(Text, sql.Fragment<MarkChange>)> = [
+      ("id", "id = 99"),
+      ("student_id", "student_id = {ben.id}, garment_id = 4"),
+      ("pattern_id", "pattern_id = {hitoe}, garment_id = 3"),
+      ("garment_id", "garment_id = 2"),
+      ("skill_id", "skill_id = {hem}"),
+      ("fabric_id", "fabric_id = {silk}"),
+      ("score", "score = 100"),
+      ("minutes", "minutes = 1"),
+      ("help", "help = 'hint'"),
+      ("note", "note = 'perfect'"),
+      ("sewn_at", "sewn_at = sewn_at - interval '1 day'"),
+      ("marked_at", "marked_at = marked_at + interval '1 day'"),
+      ("marked_by", "marked_by = 1"),
+    ]
+
+    with db.Pool = db.new_pool(), db.Db = test_db.of_scene() {
+      columns = db.all<Text>("""
+        select column_name from information_schema.columns
+        where table_name = 'mark' and column_name not in ('withdrawn_at', 'withdrawn_by')
+        order by ordinal_position
+        """)
+      expect changes.map(change => copy change.0) == columns
+      for (_, change) in changes { expect refusal_of(change).contains("mark_is_only_withdrawn") }
+
+      expect refusal_of("score = score") == ""
+    }
+  })
+}
+
+type MarkChange {}
+
+// Withdraws the first mark with this change, and returns why that was refused, if it was.
+fn refusal_of(change: sql.Fragment<MarkChange>) -> Text {
+  db.transaction(tx => {
+    tx.must_change("update mark set withdrawn_at = now(), withdrawn_by = 1, {change} where id = 1")
+  }) catch e {
+    return "{e}"
+  }
+
+  ""
+}
+
+test "a mark keeps all that the teacher said of it, and when" {
+  with_school((sato, aiko) => {
+    (id, sewn_at) = (begin(sato, aiko).int_at("id"), Moment.from_seconds(1_700_000_000))
+    work = Work { skill_id: hem, fabric_id: cotton, score: 0, minutes: 75, sewn_at }
+    expect mark(sato, id, work).status() == 201 and mark(sato, id).status() == 201
+    expect mark(sato, id, Work { sewn_at: Moment.epoch() }).status() == 201
+
+    marks = aiko.client.get("/garments/{id}/marks")
+    expect marks.contains(`"skill_id":2,"fabric_id":1,"score":0,"minutes":75,"help":"unaided"`)
+    expect marks.json_at("items.0.sewn_at") == json.encode(sewn_at)
+    expect marks.is_time_near("items.0.marked_at", 0s) and marks.is_time_near("items.1.sewn_at", 0s)
   })
 }
 
