@@ -684,6 +684,79 @@ test "a student who has left is in no group and has no progress, but their work 
   })
 }
 
+// ## Calls at the same time
+// A test that calls `simulate` runs many times, with the calls in another order.
+
+test "two teachers who withdraw a mark at once both succeed" {
+  with_school((sato, aiko) => {
+    _ = pass(sato, aiko, cotton, [collar])
+    statuses = simulate(
+      only: [],
+      () => tasks.all(
+        () => sato.post("/marks/1/withdraw", "").status(),
+        () => admin().post("/marks/1/withdraw", "").status(),
+      ),
+    )
+
+    expect statuses == (204, 204) and collar_counts(sato) == (0, 0)
+  })
+}
+
+test "a mark isn't lost to a garment or a part that's deleted at the same time" {
+  is_part = each(false, true)
+  with_school((sato, aiko) => {
+    expect admin().delete("/patterns/{awase}").status() == 204
+    expect admin().delete("/patterns/{hitoe}").status() == 204
+    id = begin(sato, aiko).int_at("id")
+    statuses = simulate(
+      only: [],
+      () => tasks.all(
+        () => mark(sato, id).status(),
+        () => if is_part {
+          admin().put("/patterns/{yukata}", pattern_body(10, "yukata", [hem], [])).status()
+        } else {
+          admin().delete("/garments/{id}").status()
+        },
+      ),
+    )
+
+    is_marked = statuses.0 == 201
+    expect statuses
+      == if is_marked {
+        (201, 409)
+      } else {
+        (if is_part { 400 } else { 404 }, 204)
+      }
+
+    expect collar_counts(sato) == if is_marked { (1, 1) } else { (0, 0) }
+  })
+}
+
+// She's short of a collar before, between and after the two changes. They come while one or another
+// of her request's statements is held up.
+test "nobody advances on the old standard and the new marks" {
+  with_school((sato, aiko) => {
+    _ = pass(sato, aiko, cotton, [collar, hem])
+    id = pass(sato, aiko, silk, [hem])
+    _ = simulate(
+      only: [:slow],
+      () => tasks.all(
+        () => begin(sato, aiko, hitoe),
+        () => {
+          wait(200ms)
+          if admin().put("/skills/{collar}", skill_body("collar", garments: 3)).end
+              is :status(204) {
+            _ = mark(admin(), id, Work { fabric_id: silk })
+          }
+        },
+      ),
+    )
+
+    expect sato.get("/garments").int_at("items.size") == 2
+    expect begin(sato, aiko, hitoe).text_at("code") == "skills_missing"
+  })
+}
+
 // ## Privacy
 
 // Ben has work of his own, so his pages have something to show. It's all saved before the secret,
