@@ -6,6 +6,7 @@ import sql
 import tasks
 import server/access_test { Customer }
 import server/db { Schema }
+import server/request_search
 import server/scenarios {
   Reply, TestClient, anonymous, as_user, day, kill, move_clock, start, wait,
 }
@@ -1094,6 +1095,7 @@ fn set_up_student(name: Str) -> Customer {
   _ = admin().put("/patterns/{admin().post("/patterns", haori).int_at("id")}", haori)
   _ = student.client.get("/students/{student.id}/progress")
   _ = student.client.get("/garments?student_id={student.id}")
+  spare = add_person("former teacher of {name}", "teacher")
   Customer {
     people: [student.client],
     staff: [admin(), teacher],
@@ -1111,6 +1113,7 @@ fn set_up_student(name: Str) -> Customer {
       (student.client, "POST PUT DELETE /*"),
       (teacher, "POST PUT DELETE /* except /garments/* /marks/*"),
     ],
+    leavers: [(spare.client, admin().new_request("DELETE", "/accounts/{spare.id}", ""))],
   }
 }
 
@@ -1122,4 +1125,16 @@ test "each route keeps students apart, and keeps each role to its own work" {
     :shared("/fabrics/*"),
     :shared("/patterns/*"),
   ])
+}
+
+// Only `people` send the requests, and a student may save nothing, so the staff are among them.
+fn set_up_senders(name: Str) -> Customer {
+  customer = set_up_student(name)
+  Customer { people: customer.staff + customer.people }
+}
+
+// A seed takes about 25 s, so the gate only tries two. Widen the range to search for longer.
+test "no series of requests gets a 500" {
+  set_time_limit(5m)
+  request_search.run(with_course, u8(each(1..=2)), set_up_senders)
 }
