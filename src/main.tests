@@ -129,6 +129,7 @@ test "a fabric can't be listed again under another spelling" {
   with_server(() => {
     id = add_fabric("Silk")
     expect admin().post("/fabrics", `{"name":" silk"}`).status() == 409
+    expect admin().post("/fabrics", `{"name":"Silk\u200b"}`).status() == 409
     expect admin().get("/fabrics").json_at("items") == `[{"id":1,"name":"Silk"}]`
     expect admin().delete("/fabrics/{id}").status() == 204
     expect admin().get("/fabrics").int_at("items.size") == 0
