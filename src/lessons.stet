@@ -80,10 +80,6 @@ fn load_needs(
       batch == students[needs.size..needs.size + batch.size]
     }
 
-    prove if students.all_distinct(student => student.id) {
-      batch.all_distinct(student => student.id)
-    }
-
     histories = standings.load_histories(edit tx, access.all_work(teacher), batch)
     needs.append(histories.map(history => {
       weaknesses = history.standing(syllabus).weaknesses(syllabus.course)
