@@ -23,6 +23,16 @@ data GridRow is Json {
 }
 
 fn show_grid(teacher: Teacher, edit tx: Tx, paging: Paging) -> Grid {
+  claim if succeeds {
+    any standings.load_syllabus returned syllabus {
+      any standings.load_histories returned histories {
+        result.skills == syllabus.skills
+          and result.items.size == histories.size
+          and every at, history in histories { result.items[at] == grid_row(history, syllabus) }
+      }
+    }
+  }
+
   syllabus = standings.load_syllabus(edit tx)
   students = tx.page<Student>(access.students(access.all_accounts(teacher)), "id", paging.page())
   histories = standings.load_histories(edit tx, access.all_work(teacher), students.items)

@@ -46,6 +46,14 @@ data JudgedMark is Json {
 }
 
 fn show_progress(user: MaybeStaff<Text>, edit tx: Tx, id: Int) -> Progress {
+  claim if succeeds {
+    any standings.load_syllabus returned syllabus {
+      any standings.load_history returned history {
+        Tx.find<Student> returned some(history.student) and result == progress_of(history, syllabus)
+      }
+    }
+  }
+
   student = error.found(tx.find<Student>(access.students(access.visible_accounts(user)), id))
   syllabus = standings.load_syllabus(edit tx)
   history = standings.load_history(edit tx, access.visible_work(user), student)
