@@ -6,6 +6,7 @@
 - **Can mastery lapse?** Taken as yes, since the grid is "based on recent unaided work". A student keeps the right to repeat any pattern that they've begun.
 - **How many garments and fabrics, how recent, and what passes?** The spec gives no numbers, so the school sets them.
 - **Does the time taken affect mastery?** Taken as no. It's recorded and shown.
+- **May a student tell how busy the school is?** Taken as yes. Garments and marks are numbered in order, so the gaps between a student's own ids show how many were added for others, though not for whom or with what score.
 
 ## Rules that must always hold
 1. I've mastered a skill exactly when I have recent, passing, unaided work in it on the required number of different garments and of different fabrics.
