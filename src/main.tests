@@ -136,6 +136,15 @@ test "a fabric can't be listed again under another spelling" {
   })
 }
 
+test "a fabric can't be listed again with other spaces inside its name, or a control character" {
+  with_server(() => {
+    expect ["raw silk", "大島紬"].map(add_fabric) == [1, 2]
+    for name in ["raw  silk", "raw\tsilk", "rawsilk", "raw silk\u{7F}", "大島\u{3000}紬"] {
+      expect admin().post("/fabrics", json.object().put("name", name).finish()).status() == 409
+    }
+  })
+}
+
 // ## Patterns
 
 // The ids that `add_course` gives out.
