@@ -11,15 +11,24 @@ pub type Name = Text
   where it.char_count() <= 100 and not unicode.trim(it).is_empty(),
     "must have 1 to 100 characters, and not be blank"
 
-// Names that differ only in case, in width, in invisible characters or in the spaces around them
-// have the same key.
+// Names that differ only in case, in width, in spaces or in invisible characters have the same key.
+// Keys are saved, so a change to this needs a migration.
 pub fn name_key(name: Str) -> Text {
   var visible = ""
-  for character in name.chars {
-    if not unicode.is_default_ignorable(character) { visible.push_char(character) }
+  for character in unicode.nfkd(name).chars {
+    if is_visible(character) { visible.push_char(character) }
   }
 
-  unicode.name_key(unicode.nfkc(visible))
+  unicode.name_key(visible)
+}
+
+const braille_blank = '\u{2800}'
+
+fn is_visible(character: Char) -> Bool {
+  not character.is_space()
+    and unicode.category(character) is not :control | :format
+    and not unicode.is_default_ignorable(character)
+    and character != braille_blank
 }
 
 expect name_key(" Silk ") == name_key("silk")

@@ -1,5 +1,5 @@
 // Every character that leaves no ink, going by what Unicode says of it.
-fn inkless() -> List<Char> {
+pub fn inkless() -> List<Char> {
   var found: List<Char> = ['\u{2800}']  // Braille's blank is listed as a symbol.
   for code in 1..=0x10FFFF {
     character = Char.of(u32(code)) else continue

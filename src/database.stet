@@ -137,5 +137,27 @@ pub Migrations is db.Schema {
           = (old.score, old.minutes, old.help, old.note, old.sewn_at, old.marked_at, old.marked_by)
         """,
     ),
+
+    // Brings saved keys into line with api.name_key. Where several rows now share a key, one takes
+    // it, which is enough to refuse another, and the rest keep their old ones.
+    db.step(
+      "drop_spaces_and_invisibles_from_name_keys",
+      """
+        create function bare_key(key text) returns text language sql as $$
+          select normalize(regexp_replace(key,
+            '[\\u0001-\\u0020\\u007F-\\u00A0\\u00AD\\u034F\\u0600-\\u0605\\u061C\\u06DD\\u070F'
+            '\\u0890\\u0891\\u08E2\\u115F\\u1160\\u1680\\u17B4\\u17B5\\u180B-\\u180F\\u2000-\\u200F'
+            '\\u2028-\\u202F\\u205F-\\u206F\\u2800\\u3000\\u3164\\uFE00-\\uFE0F\\uFEFF\\uFFA0'
+            '\\uFFF0-\\uFFFB\\U000110BD\\U000110CD\\U00013430-\\U0001343F\\U0001BCA0-\\U0001BCA3'
+            '\\U0001D173-\\U0001D17A\\U000E0000-\\U000E0FFF]', '', 'g'), nfc) $$;
+        update fabric set name_key = bare_key(name_key) where id in (
+          select distinct on (bare_key(name_key)) id from fabric
+          order by bare_key(name_key), name_key = bare_key(name_key) desc, id);
+        update skill set name_key = bare_key(name_key) where id in (
+          select distinct on (bare_key(name_key)) id from skill
+          order by bare_key(name_key), name_key = bare_key(name_key) desc, id);
+        drop function bare_key
+        """,
+    ),
   ]
 }

@@ -8,10 +8,11 @@ import server/access_test { Customer }
 import server/db { Schema }
 import server/request_search
 import server/scenarios {
-  Reply, TestClient, anonymous, as_user, day, kill, move_clock, start, wait,
+  Reply, TestClient, anonymous, as_user, becomes_true, day, kill, move_clock, start, wait,
 }
 import server/test_db
 import server/two_worlds
+import ./api
 import ./model
 
 with scenarios
@@ -142,6 +143,40 @@ test "a fabric can't be listed again with other spaces inside its name, or a con
     for name in ["raw  silk", "raw\tsilk", "rawsilk", "raw silk\u{7F}", "大島\u{3000}紬"] {
       expect admin().post("/fabrics", json.object().put("name", name).finish()).status() == 409
     }
+  })
+}
+
+test "a name that was saved with an older key can't be listed again" {
+  // Two of each table's names are already duplicates, and the last of those has today's key.
+  saved: Sql = """
+    insert into fabric (name, name_key) values
+      ('Raw silk', 'raw silk'), ('Raw  silk', 'raw  silk'), ('Wool', 'wo ol'), ('wool', 'wool');
+    insert into skill (name, name_key, garments_needed, fabrics_needed, recent_days)
+      select name, name_key, 1, 1, 1 from fabric order by id
+    """
+
+  steps = database.Migrations.steps
+  test_db.run(main, steps[..11], autostart: false, inserts: [saved], () => {
+    with db.Pool = db.new_pool(), db.Db = test_db.of_scene() {
+      for at, characters in api.inkless().chunks(100).list() {
+        key = "カ{characters.map(one => "{one}").join("")}\u{3099}{at}"
+        db.transaction(tx => tx.execute("insert into fabric (name, name_key) values ('', {key})"))
+      }
+    }
+
+    start([])
+    expect becomes_true(10s, () => admin().get("/me").end is :status(200))
+    numbered = List.filled_by(api.inkless().size.ceil_div(100), at => "ガ{at}")
+    for name in numbered + ["Raw silk", "Wool"] {
+      expect admin().post("/fabrics", json.object().put("name", name).finish()).status() == 409
+    }
+
+    for name in ["Raw silk", "Wool"] {
+      expect admin().post("/skills", skill_body(name)).status() == 409
+    }
+
+    expect admin().get("/skills").int_at("items.size") == 4
+    expect admin().put("/skills/1", skill_body("Raw silk")).status() == 204
   })
 }
 
