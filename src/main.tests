@@ -180,6 +180,22 @@ test "a name that was saved with an older key can't be listed again" {
   })
 }
 
+test "nothing can be given a name that's invisible" {
+  with_server(() => {
+    skills = [add_skill("hem")]
+    for (path, body) in [
+      ("/accounts", `{"name":"\u200b","role":"student"}`),
+      ("/fabrics", `{"name":"\u200b"}`),
+      ("/skills", skill_body("\u{200B}")),
+      ("/patterns", pattern_body(1, "\u{200B}", skills, requires: [])),
+      ("/patterns", pattern_body(1, "yukata", skills, requires: []).replace("part 1", "\u{200B}")),
+    ] {
+      reply = admin().post(path, body)
+      expect reply.status() == 400 and reply.contains("not be blank")
+    }
+  })
+}
+
 // ## Patterns
 
 // The ids that `add_course` gives out.
