@@ -25,6 +25,13 @@ test "no character that leaves no ink makes a new name, wherever it's put" {
   }
 }
 
+test "a name needs a character that leaves ink, and one is enough" {
+  for character in inkless() {
+    expect Name.of("{character}") is none and Name.of(" {character}{character} ") is none
+    expect Name.of("{character}絹") is not none
+  }
+}
+
 // The last three are a digit, a hyphen, and one that a school might define for a rare kanji.
 const inked: List<Char> = ['a', 'b', 'é', 'e', '絹', '紬', 'カ', 'ガ', 'ー', '2', '-', '\u{E000}']
 type Inked = Int where 0 <= it < 12
