@@ -29,6 +29,7 @@
 - A student practices their most widely shared weakness, unless another one gives a lone student company. Someone with no partner gets a group of one, as does the odd one out among pairs.
 - `/lesson-groups` ignores a `student_id` that isn't a current student's.
 - Two skills, or two fabrics, can't have names that differ only in case, character width, spaces or invisible characters. Any such pair that was saved earlier stays, and one of two such skills has to be renamed before it can be changed.
+- A name needs at least one visible character.
 - A part that has been marked can't be dropped from its pattern. A pattern that names an unknown skill gets 409.
 - A closed account can't sign in or be reopened. Its student leaves the grid and the groups, and has no progress page, but teachers still see their garments and marks. The first head's account can't be closed.
 - Any teacher may mark any student's work, and withdraw any mark.

@@ -7,8 +7,10 @@ import server/owned
 // Reads a list's `after` and `limit` from the query string.
 pub type Paging = owned.Wanted<100>
 
+// This is for requests. A saved name is read as Text, since it may have been let in by an older
+// rule.
 pub type Name = Text
-  where it.char_count() <= 100 and not unicode.trim(it).is_empty(),
+  where it.char_count() <= 100 and not name_key(it).is_empty(),
     "must have 1 to 100 characters, and not be blank"
 
 // Names that differ only in case, in width, in spaces or in invisible characters have the same key.

@@ -255,6 +255,17 @@ test "a head edits the course, which is listed in order" {
   })
 }
 
+test "a part that was saved with an invisible name is still listed" {
+  with_server(() => {
+    add_course()
+    with db.Pool = db.new_pool(), db.Db = test_db.of_scene() {
+      db.transaction(tx => tx.execute("update part set name = chr(8203)"))
+    }
+
+    expect admin().get("/patterns").text_at("items.0.parts.0.name") == "\u{200B}"
+  })
+}
+
 test "a pattern needs a step of its own, and parts for different, known skills" {
   with_server(() => {
     add_course()

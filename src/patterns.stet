@@ -17,13 +17,13 @@ pub fn add_routes(edit router: http.Router<Text>) {
   router.change("DELETE /patterns/:id", delete_pattern)
 }
 
-data Part is Json { skill_id: Int, name: Name, pass_score: Score }
+data PartView is Json { skill_id: Int, name: Text, pass_score: Score }
 
 data PatternView is Json, Row {
   id: Int,
   step: Int,
   name: Text,
-  parts: json.AsText<List<Part>>,
+  parts: json.AsText<List<PartView>>,
   requires: List<Int>,
 }
 
@@ -41,7 +41,9 @@ fn list_patterns(_: SignedIn<Text>, paging: Paging) -> Page<PatternView> {
 
 type Step = Int where 1 <= it <= 1_000_000
 
-type Parts = List<Part>
+data NewPart is Json { skill_id: Int, name: Name, pass_score: Score }
+
+type Parts = List<NewPart>
   where not it.is_empty() and Set.of(it.map(part => part.skill_id)).size == it.size,
     "must have at least one part, and no two for the same skill"
 
