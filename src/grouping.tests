@@ -24,6 +24,11 @@ test "a student who would be alone gets a partner who can be spared" {
   expect planned([[1], [1], [1, 2], [2]]) == [(1, [0, 1]), (2, [2, 3])]
 }
 
+test "among pairs, two odd ones out who share a weakness are paired" {
+  expect planned([[1], [1], [1], [1], [2], [2], [2], [1, 2]], size: 2)
+    == [(1, [0, 1]), (1, [2, 3]), (2, [4, 5]), (2, [6, 7])]
+}
+
 test "a class is split into the fewest groups, as evenly as can be" {
   (students, size) = (each(1..40), each(2..=8))
   sizes = planned(List.filled(students, [1]), size).map(group => group.1.size)
