@@ -54,3 +54,22 @@ test "nobody is alone while a student who shares a weakness could be spared" (
     }
   }
 }
+
+// Students who take the same lesson can swap groups, so any of them could be the one to move.
+test "at any size, nobody is alone in each of two lessons whose students share a weakness" (
+  drawn: List<Set<FewSkills>>,
+) {
+  weaknesses = drawn.map(skills => skills.map(id => Int(id)))
+  groups = planned(weaknesses, each(2..=8))
+  lonely = groups.filter(group => group.1.size == 1).map(group => group.0)
+  expect Set.of(lonely).size == lonely.size
+
+  in_lonely = groups.filter(group => lonely.has(group.0))
+  for (skill_id, students) in in_lonely {
+    needed = Set.of(students.flat_map(student => copy weaknesses[student]))
+    for (other_skill_id, others) in in_lonely {
+      if other_skill_id == skill_id { continue }
+      expect not others.any(other => weaknesses[other].any(id => needed.has(id)))
+    }
+  }
+}
