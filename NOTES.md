@@ -26,7 +26,7 @@
 - A change to a skill or a pass score applies at once, to old marks too. No garment that was begun is taken back.
 - The next pattern is the lowest step that the student hasn't begun, so a pattern that's inserted early in the course becomes everyone's next. The current garment needn't be finished first.
 - A weakness is an unmastered skill that the next pattern requires. Once a student has begun every pattern, it's any unmastered skill that the course exercises. A student who is ready has none.
-- A student practices their most widely shared weakness, unless another one gives a lone student company. Someone with no partner gets a group of one, as does the odd one out among pairs.
+- A student practices their most widely shared weakness, unless another one gives a lone student company. Someone for whom no partner can be spared gets a group of one, as does the odd one out among pairs. No two students who are left alone share a weakness.
 - `/lesson-groups` ignores a `student_id` that isn't a current student's.
 - Two skills, or two fabrics, can't have names that differ only in case, character width, spaces or invisible characters. Any such pair that was saved earlier stays, and one of two such skills has to be renamed before it can be changed.
 - A name needs at least one visible character.

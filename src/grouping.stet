@@ -35,7 +35,7 @@ pub fn plan(needs: [Need], size: GroupSize) -> List<Group> {
   }
 
   var lessons = most_shared_lessons(needs)
-  find_company(edit lessons)
+  find_company(edit lessons, size)
   prove every id: Int {
     lessons_for(lessons, id)
       == lessons.map(lesson => lesson.need).count(need => need.student_id == id)
@@ -62,10 +62,13 @@ fn most_shared_lessons(needs: [Need]) -> List<Lesson> {
 }
 
 // Moves students to other weaknesses of theirs, for as long as that leaves fewer of them alone.
-fn find_company(edit lessons: List<Lesson>) {
+fn find_company(edit lessons: List<Lesson>, size: GroupSize) {
   claim lessons.map(lesson => lesson.need) == (old lessons).map(lesson => lesson.need)
 
-  while next_pairing(lessons) is some((alone, partner, skill_id)) {
+  loop {
+    var pairing = next_pairing(lessons)
+    if pairing is none and size == 2 { pairing = next_pairing_of_odd_ones(lessons) }
+    (alone, partner, skill_id) = pairing else return
     lessons[alone].skill_id = skill_id
     lessons[partner].skill_id = skill_id
   }
@@ -92,6 +95,35 @@ fn next_pairing(lessons: [Lesson]) -> (Size, Size, Int)? {
       if takers.get(other.skill_id) == 2 { continue }
       shared = lesson.need.weaknesses.first_where(id => other.need.weaknesses.has(id))
       if shared is some(skill_id) { return (alone, partner, skill_id) }
+    }
+  }
+
+  none
+}
+
+// Among pairs, a lesson with an odd number of takers leaves one of them alone. Returns the
+// positions of two students in different such lessons, and a weakness that they share.
+fn next_pairing_of_odd_ones(lessons: [Lesson]) -> (Size, Size, Int)? {
+  claim if result is some((one, other, skill_id)) {
+    one < lessons.size
+      and other < lessons.size
+      and lessons[one].need.weaknesses.has(skill_id)
+      and lessons[other].need.weaknesses.has(skill_id)
+  }
+
+  var takers = Map<Int, Int>()
+  for lesson in lessons { takers.increment(lesson.skill_id) }
+
+  var last_weak_in = Map<Int, Size>()
+  for at, lesson in lessons {
+    if (takers.get(lesson.skill_id) else panic("each was counted")) % 2 == 0 { continue }
+    for skill_id in lesson.need.weaknesses {
+      if last_weak_in.get(skill_id) is some(earlier)
+          and lessons[earlier].skill_id != lesson.skill_id {
+        return (earlier, at, skill_id)
+      }
+
+      last_weak_in[skill_id] = at
     }
   }
 
