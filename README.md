@@ -54,6 +54,8 @@ Send a token as `Authorization: Bearer …`. The roles are `student`, `teacher` 
 
 Adding something replies with its `id`. Lists and the grid come in pages of up to 100 `items`: pass `next` as `?after=` for more. An optional field with no value is left out. To retry a write safely, send it with an `Idempotency-Key` header.
 
+The grid and the lesson groups read every mark of 100 students at a time. That works at 6,000 marks a student, and by 9,000 it runs out of a request's memory, with 507.
+
 ## What's proved, and what's tested
 
 Proved, for any rows that the database returns, as long as no two marks or students share an id:

@@ -2,7 +2,13 @@
 import json { Json }
 import sql { Row }
 import unicode
+import server/http
 import server/owned
+
+// For a route that judges every mark of many students, which outgrows the default 250 ms of CPU.
+// With a time limit, `cpu` is for each stretch between reads, and any number of teachers may ask at
+// once.
+pub const long_read = http.Options { time_limit: 60s, cpu: 3s }
 
 // Reads a list's `after` and `limit` from the query string.
 pub type Paging = owned.Wanted<100>

@@ -8,7 +8,9 @@ import ./api { Paging }
 import ./mastery { Cell }
 import ./standings { History, Syllabus }
 
-pub fn add_routes(edit router: http.Router<Text>) { router.query("GET /grid", show_grid) }
+pub fn add_routes(edit router: http.Router<Text>) {
+  router.with(api.long_read, group => group.query("GET /grid", show_grid))
+}
 
 // Each row has a cell for each of `skills`, in the same order.
 data Grid is Json { skills: List<Skill>, items: List<GridRow>, next: Text? }

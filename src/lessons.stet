@@ -6,9 +6,10 @@ import server/verbs { Verbs }
 import ./access { Skill, Student, Teacher }
 import ./grouping { Group, GroupSize, Need }
 import ./standings { Syllabus }
+import ./api
 
 pub fn add_routes(edit router: http.Router<Text>) {
-  router.query("GET /lesson-groups", show_groups)
+  router.with(api.long_read, group => group.query("GET /lesson-groups", show_groups))
 }
 
 // Giving `student_id`, once for each, limits the groups to those who are present.
