@@ -3,6 +3,12 @@
 ## Open questions about the spec
 - **Are two yukata "different garments"?** Taken as yes: a garment is one physical piece. Otherwise a beginner, who may only sew the first pattern, could never earn a second garment's evidence.
 - **Which sewing of a resewn part counts?** Taken as the latest unaided one, even if an earlier one scored higher. Sewing with help neither adds evidence nor takes any away.
+- **May resewing supply a missing fabric?** Taken as yes. With two cotton garments, resewing one collar in wool makes two garments and two fabrics, and resewing also makes old evidence recent again. The alternative is that a part keeps the fabric and date of its first pass.
+- **Should `more_garments` allow for the fabrics?** Taken as no: it only counts toward `garments_needed`. A garment gives one fabric, so if a skill needs more fabrics than garments, it can be 0 while another garment has to be sewn. The alternative is to refuse such a skill, or to show the larger number.
+- **Can an advance that rested on a mistaken mark be undone?** Only by deleting the new garment before it's marked. After that the student keeps the pattern, even if every mark is withdrawn. The alternative is to let a teacher withdraw a garment.
+- **Should a pattern that's inserted early hold back senior students?** Taken as yes: they have to begin it before anything new. The alternative is to skip patterns below the furthest that a student has begun.
+- **Must the groups leave as few alone as possible?** Taken as no. A pair is never split up or moved to give a third student company, so a lone student may share a weakness with someone in a pair.
+- **Should closing a head's account end the tokens that they issued?** Taken as no. A head sees each token that they issue, so replace those when one leaves on bad terms.
 - **Can mastery lapse?** Taken as yes, since the grid is "based on recent unaided work". A student keeps the right to repeat any pattern that they've begun.
 - **How many garments and fabrics, how recent, and what passes?** The spec gives no numbers, so the school sets them.
 - **Does the time taken affect mastery?** Taken as no. It's recorded and shown.
@@ -31,5 +37,5 @@
 - Two skills, or two fabrics, can't have names that differ only in case, character width, spaces or invisible characters. Any such pair that was saved earlier stays, and one of two such skills has to be renamed before it can be changed.
 - A name needs at least one visible character.
 - A part that has been marked can't be dropped from its pattern. A pattern that names an unknown skill gets 409.
-- A closed account can't sign in or be reopened. Its student leaves the grid and the groups, and has no progress page, but teachers still see their garments and marks. The first head's account can't be closed.
+- A closed account can't sign in or be reopened, though a request that it had just sent may still finish. Its student leaves the grid and the groups, and has no progress page, but teachers still see their garments and marks. The first head's account can't be closed.
 - Any teacher may mark any student's work, and withdraw any mark.

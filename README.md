@@ -63,15 +63,16 @@ Proved, for any rows that the database returns, as long as no two marks or stude
 - A garment gives a skill one piece of evidence at most, however often the part is resewn.
 - A skill is mastered exactly when its evidence has enough garments and enough different fabrics. "Enough" and "recent" go by that skill's own `garments_needed`, `fabrics_needed` and `recent_days`.
 - A student is judged on all of the marks and garments that were read for them, and on nobody else's.
-- A student is cleared for a new pattern exactly when it's their next, and each skill that it requires is mastered.
-- A garment is only saved for a student who was cleared for its pattern, or has begun it before, going by their own work as it was read in the same transaction. That covers any route that's added later. `POST /garments` saves one at most, for the student and pattern that it looked up by the request's ids, and once it has read their work, it doesn't refuse a student who is cleared.
+- A student is cleared to begin a new pattern exactly when it's their next, and each skill that it requires is mastered.
+- A garment is only saved for a student who was cleared for its pattern, or has begun it before, going by their own work as it was read in the same transaction. That covers any route that's added later, within the limits below. `POST /garments` saves one at most, for the student and pattern that it looked up by the request's ids, and once it has read their work, it doesn't refuse a student who is cleared.
 - The grid and a student's progress show those same cells and weaknesses, and say `is_ready` exactly when the student is cleared. Each mark's verdict is true of it, and `counts_until`, `more_garments` and `more_fabrics` follow from the skill's numbers.
 - No lesson group is empty or over the size that was asked for, and everyone in it has its weakness. Of the students who were read, each one with a weakness is in exactly one, and nobody else is in any.
 
 Where the proofs stop:
 - They don't see what a SQL statement does, or how a reply becomes JSON. So reading the right rows, leaving out withdrawn marks and students who have left, and saving each value in its column are only tested.
+- They don't say that the right students are read. That the grid lists every current student, and that a progress page is for the student who was asked for, are only tested.
 - They don't say that a request gets an answer. That a valid one succeeds, and that grouping comes to an end, are only tested.
-- The rule on saving a garment takes `writable_garments`, in src/access.stet, to be the only way to write that table. The compiler checks who calls it, but not that the file offers no second way.
+- The rule on saving a garment takes `writable_garments`, in src/access.stet, to be the only way to write that table. The compiler checks that only the functions that save and delete a garment call it. It doesn't check that the file offers no second way, or that the second function only deletes.
 
 Checked by the database, on every write:
 - A mark can't be rewritten or deleted, and a withdrawal can't be undone.
@@ -80,6 +81,6 @@ Checked by the database, on every write:
 Only tested:
 - The whole server, against the plain model in src/model.tests. Over three random terms, the grid, a student's progress and the lesson groups are compared after each step, while skills, pass scores, patterns and the date change.
 - Who may see and change what, on every route, and that a student's replies are the same with or without another student's garment, mark or withdrawal, and whatever its score. That leaves out how long a reply takes, and the gaps between ids (NOTES.md).
-- Marking, withdrawing, deleting and advancing while others act at the same time, and a school of 250 students whose teachers mark at once.
-- That generated requests get no 500, and that a fabric can't be listed again under another case, width or spacing, or with invisible characters.
-- That groups are even, and that few students are left alone.
+- Marking, withdrawing, deleting and advancing while others act at the same time, a school of 250 students whose teachers mark at once, and twelve teachers who read the grid and the groups at once, for 100 students with 3,600 marks each.
+- That generated requests get no 500, and that a fabric can't be listed again under another case, width or spacing, or with invisible characters, even if it was saved by an earlier version.
+- That groups are even, and that no two students who are left alone share a weakness. Another grouping may sometimes leave fewer alone (NOTES.md).
