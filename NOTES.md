@@ -1,18 +1,8 @@
 # Notes
 
 ## Open questions about the spec
-- **Are two yukata "different garments"?** Taken as yes: a garment is one physical piece. Otherwise a beginner, who may only sew the first pattern, could never earn a second garment's evidence.
-- **Which sewing of a resewn part counts?** Taken as the latest unaided one, even if an earlier one scored higher. Sewing with help neither adds evidence nor takes any away.
-- **May resewing supply a missing fabric?** Taken as yes. With two cotton garments, resewing one collar in wool makes two garments and two fabrics, and resewing also makes old evidence recent again. The alternative is that a part keeps the fabric and date of its first pass.
 - **Should `more_garments` allow for the fabrics?** Taken as no: it only counts toward `garments_needed`. A garment gives one fabric, so if a skill needs more fabrics than garments, it can be 0 while another garment has to be sewn. The alternative is to refuse such a skill, or to show the larger number.
-- **Can an advance that rested on a mistaken mark be undone?** Only by deleting the new garment before it's marked. After that the student keeps the pattern, even if every mark is withdrawn. The alternative is to let a teacher withdraw a garment.
 - **Should a pattern that's inserted early hold back senior students?** Taken as yes: they have to begin it before anything new. The alternative is to skip patterns below the furthest that a student has begun.
-- **Must the groups leave as few alone as possible?** Taken as no. A pair is never split up or moved to give a third student company, so a lone student may share a weakness with someone in a pair.
-- **Should closing a head's account end the tokens that they issued?** Taken as no. A head sees each token that they issue, so replace those when one leaves on bad terms.
-- **Can mastery lapse?** Taken as yes, since the grid is "based on recent unaided work". A student keeps the right to repeat any pattern that they've begun.
-- **How many garments and fabrics, how recent, and what passes?** The spec gives no numbers, so the school sets them.
-- **Does the time taken affect mastery?** Taken as no. It's recorded and shown.
-- **May a student tell how busy the school is?** Taken as yes. Garments and marks are numbered in order, so the gaps between a student's own ids show how many were added for others, though not for whom or with what score.
 
 ## Rules that must always hold
 1. I've mastered a skill exactly when I have recent, passing, unaided work in it on the required number of different garments and of different fabrics.
@@ -24,18 +14,27 @@
 7. A mark is never rewritten or lost. A mistaken one is withdrawn, and stays on record.
 
 ## Other rules
+- Two garments of one pattern are different garments.
+- A resewn part's latest unaided sewing stands, even if an earlier one scored higher. Sewing with help neither adds evidence nor takes any away.
+- Resewing may supply a missing fabric, and makes old evidence recent again. With two cotton garments, resewing one collar in wool makes two garments and two fabrics.
 - Of two sewings of a part with the same `sewn_at`, the one that was marked last stands.
 - A mark counts through exactly `recent_days` times 24 hours after `sewn_at`, which can't be in the future or before 1970.
+- Mastery can lapse. The student keeps the right to repeat any pattern that they've begun.
+- The school sets how many garments and fabrics a skill needs, how recent they must be, and what passes. The time taken is recorded and shown, and doesn't affect mastery.
 - A score equal to the pass score passes. A failure on one garment doesn't cancel a pass on another.
 - Each mark names its own fabric, since a lining's may differ from the rest of the garment's.
 - Withdrawing a mark lets the sewing before it stand again. A withdrawal is final, and repeating one changes nothing.
+- An advance that rested on a mistaken mark can only be undone by deleting the new garment before it's marked. After that the student keeps the pattern, even if every mark is withdrawn.
 - A change to a skill or a pass score applies at once, to old marks too. No garment that was begun is taken back.
 - The next pattern is the lowest step that the student hasn't begun, so a pattern that's inserted early in the course becomes everyone's next. The current garment needn't be finished first.
 - A weakness is an unmastered skill that the next pattern requires. Once a student has begun every pattern, it's any unmastered skill that the course exercises. A student who is ready has none.
 - A student practices their most widely shared weakness, unless another one gives a lone student company. Someone for whom no partner can be spared gets a group of one, as does the odd one out among pairs. No two students who are left alone share a weakness.
+- A pair is never split up or moved to give a third student company. So a lone student may share a weakness with someone in a pair, and the groups don't always leave the fewest alone.
 - `/lesson-groups` ignores a `student_id` that isn't a current student's.
 - Two skills, or two fabrics, can't have names that differ only in case, character width, spaces or invisible characters. Any such pair that was saved earlier stays, and one of two such skills has to be renamed before it can be changed.
 - A name needs at least one visible character.
 - A part that has been marked can't be dropped from its pattern. A pattern that names an unknown skill gets 409.
 - A closed account can't sign in or be reopened, though a request that it had just sent may still finish. Its student leaves the grid and the groups, and has no progress page, but teachers still see their garments and marks. The first head's account can't be closed.
+- Closing a head's account doesn't end the tokens that they issued. A head sees each token that they issue, so replace those when one leaves on bad terms.
+- Garments and marks are numbered in order, so the gaps between a student's own ids show how many were added for others, though not for whom or with what score.
 - Any teacher may mark any student's work, and withdraw any mark.
