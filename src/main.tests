@@ -757,6 +757,110 @@ test "a student who has left is in no group and has no progress, but their work 
   })
 }
 
+// ## A course that changes under senior students
+
+// The ids that `add_seniors` gives out, where they differ from `add_course`'s.
+const sleeve = 3
+const wool = 3
+
+data Seniors { teacher: TestClient, aiko: Person, ben: Person, chie: Person, dai: Person }
+
+fn add_pattern(step: Int, name: Str, skills: [Int], requires: [Int]) -> Int {
+  admin().post("/patterns", pattern_body(step, name, skills, requires)).int_at("id")
+}
+
+// Aiko, Ben and Chie have each sewn a cotton and a wool yukata, and begun a hitoe. Every part
+// passed, but for Ben's and Chie's sleeves. Dai has begun nothing.
+fn add_seniors() -> Seniors {
+  skills = [("collar", 2), ("hem", 3), ("sleeve", 2)].map(((name, fabrics)) => {
+    admin().post("/skills", skill_body(name, garments: 2, fabrics: fabrics, days: 365)).int_at("id")
+  })
+
+  expect skills == [collar, hem, sleeve]
+  expect ["cotton", "silk", "wool"].map(add_fabric) == [cotton, silk, wool]
+  expect add_pattern(10, "yukata", skills, requires: []) == yukata
+  expect add_pattern(20, "hitoe", skills, requires: [collar]) == hitoe
+  expect add_pattern(30, "awase", skills, requires: [collar, sleeve]) == awase
+
+  teacher = add_person("sato", "teacher").client
+  seniors = [("aiko", 85), ("ben", 50), ("chie", 50)].map(((name, sleeve_score)) => {
+    student = add_person(name, "student")
+    for fabric_id in [cotton, wool] {
+      id = begin(teacher, student).int_at("id")
+      for (skill_id, score) in [(collar, 85), (hem, 85), (sleeve, sleeve_score)] {
+        expect mark(teacher, id, Work { skill_id, fabric_id, score }).status() == 201
+      }
+    }
+
+    expect begin(teacher, student, hitoe).status() == 201
+    student
+  })
+
+  dai = add_person("dai", "student")
+  Seniors { teacher, aiko: seniors[0], ben: seniors[1], chie: seniors[2], dai }
+}
+
+fn progress_of(student: Person) -> model.Progress {
+  json.decode_strict<model.Progress>(student.client.get("/students/{student.id}/progress").body)
+}
+
+// Progress and the grid both have to say this of the student.
+fn Seniors.expect_row(self, student: Person, next: Int?, is_ready: Bool, weaknesses: [Int]) {
+  shown = progress_of(student)
+  expect shown.next_pattern?.id == next
+  expect shown.is_ready == is_ready and shown.weaknesses == weaknesses
+
+  rows = json.decode_strict<model.Grid>(@teacher.get("/grid").body).items
+  row = rows.first_where(one => one.student_id == student.id) else panic("each student has a row")
+  expect row.next_pattern_id == next
+  expect row.is_ready == is_ready and row.weaknesses == weaknesses
+}
+
+fn Seniors.expect_refusal(self, student: Person, pattern_id: Int, code: Str) {
+  reply = begin(@teacher, student, pattern_id)
+  expect reply.status() == 409 and reply.text_at("code") == code
+}
+
+test "senior students keep their place as the course changes" {
+  with_server(() => {
+    school = add_seniors()
+    Seniors { teacher, aiko, ben, chie, dai } = school
+
+    // A new first pattern is only for newcomers.
+    hadajuban = add_pattern(5, "hadajuban", [hem], requires: [])
+    school.expect_row(aiko, next: awase, is_ready: true, weaknesses: [])
+    school.expect_row(ben, next: awase, is_ready: false, weaknesses: [sleeve])
+    school.expect_row(chie, next: awase, is_ready: false, weaknesses: [sleeve])
+    expect teacher.get("/lesson-groups").json_at("groups")
+      == `[{"skill_id":3,"skill":"sleeve","students":[{"id":4,"name":"ben"},{"id":5,"name":"chie"}]}]`
+    school.expect_row(dai, next: hadajuban, is_ready: true, weaknesses: [])
+    school.expect_refusal(dai, yukata, "not_next")
+
+    // An optional pattern takes the skills that it requires, and leaves the next one as it was.
+    nagajuban = add_pattern(15, "nagajuban", [hem], requires: [sleeve])
+    school.expect_refusal(ben, nagajuban, "skills_missing")
+    expect begin(teacher, ben, hadajuban).status() == 201
+    expect begin(teacher, aiko, nagajuban).status() == 201
+    school.expect_row(ben, next: awase, is_ready: false, weaknesses: [sleeve])
+    school.expect_row(aiko, next: awase, is_ready: true, weaknesses: [])
+
+    // One above her furthest step can't be skipped, until it's moved below.
+    michiyuki = add_pattern(25, "michiyuki", [collar], requires: [hem])
+    school.expect_row(aiko, next: michiyuki, is_ready: false, weaknesses: [hem])
+    school.expect_refusal(aiko, awase, "not_next")
+    moved = pattern_body(17, "michiyuki", [collar], requires: [hem])
+    expect admin().put("/patterns/{michiyuki}", moved).status() == 204
+    school.expect_row(aiko, next: awase, is_ready: true, weaknesses: [])
+
+    // The last pattern ends her course, unless that garment is deleted.
+    last = begin(teacher, aiko, awase)
+    expect last.status() == 201
+    school.expect_row(aiko, next: none, is_ready: false, weaknesses: [hem])
+    expect teacher.delete("/garments/{last.int_at("id")}").status() == 204
+    school.expect_row(aiko, next: awase, is_ready: true, weaknesses: [])
+  })
+}
+
 // ## Calls at the same time
 // A test that calls `simulate` runs many times, with the calls in another order.
 
