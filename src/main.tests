@@ -1056,18 +1056,28 @@ fn Term.person(self, student: model.Student) -> Person {
   @people.first_where(person => person.id == student.id) else panic("each student has a client")
 }
 
+fn Term.enroll(edit self, name: Str) {
+  person = add_person(name, "student")
+  @school.students.push(model.Student { id: person.id, name })
+  @people.push(person)
+}
+
 fn Term.begin_garment(edit self, student: model.Student) {
   @school.now = Clock.now()
   pattern_id = pick(edit @rng, @school.patterns).id
   reply = begin(@teacher, @person(student), pattern_id)
+  is_optional = not @school.has_begun(student, pattern_id)
+    and @school.is_past(student, @school.pattern(pattern_id))
   if @school.refusal(student, pattern_id) is some(code) {
     expect reply.status() == 409 and reply.text_at("code") == code
-    @seen.add(code)
+    @seen.add(if is_optional { "optional refused" } else { code })
     return
   }
 
   expect reply.status() == 201
-  if not @school.has_begun(student, pattern_id)
+  if is_optional {
+    @seen.add("optional begun")
+  } else if not @school.has_begun(student, pattern_id)
       and not @school.pattern(pattern_id).requires.is_empty() {
     @seen.add("advanced")
   }
@@ -1221,6 +1231,8 @@ test "through a term of random work, the server agrees with the model" {
   with_server(() => {
     var term = begin_term(seed)
     for step in 0..400 {
+      // A newcomer joins as the course begins to change, since few changes move a senior student.
+      if step == 200 { term.enroll("emi") }
       student = pick(edit term.rng, term.school.students)
 
       // The course and the date stay as they are at first, so that some students get to its end.
@@ -1241,6 +1253,7 @@ test "through a term of random work, the server agrees with the model" {
     for event in [
       "counts", "aided", "below_pass", "too_old", "resewn",
       "not_next", "skills_missing", "advanced", "finished", "company",
+      "optional begun", "optional refused",
       "withdrawal", "skill", "pass score", "pattern", "time",
     ] {
       expect term.seen.has(event)

@@ -82,8 +82,15 @@ pub fn School.has_begun(self, student: Student, pattern_id: Int) -> Bool {
   @garments.any(garment => garment.student_id == student.id and garment.pattern_id == pattern_id)
 }
 
+// Whether they've begun a pattern at a higher step than this one's.
+pub fn School.is_past(self, student: Student, pattern: Pattern) -> Bool {
+  @patterns.any(other => other.step > pattern.step and @has_begun(student, other.id))
+}
+
 pub fn School.next_pattern(self, student: Student) -> Pattern? {
-  @patterns.sorted_by(one => one.step).first_where(one => not @has_begun(student, one.id))
+  @patterns
+    .sorted_by(one => one.step)
+    .first_where(one => not @has_begun(student, one.id) and not @is_past(student, one))
 }
 
 pub fn School.weaknesses(self, student: Student) -> List<Int> {
@@ -102,8 +109,13 @@ fn School.is_ready(self, student: Student) -> Bool {
 // Returns the code of the 409, if they may not begin the pattern.
 pub fn School.refusal(self, student: Student, pattern_id: Int) -> Text? {
   if @has_begun(student, pattern_id) { return none }
-  if @next_pattern(student)?.id != pattern_id { return "not_next" }
-  if @is_ready(student) { none } else { "skills_missing" }
+  pattern = @pattern(pattern_id)
+  if not @is_past(student, pattern) and @next_pattern(student)?.id != pattern_id {
+    return "not_next"
+  }
+
+  required = @skills.filter(skill => pattern.requires.has(skill.id))
+  if required.all(skill => @cell(student, skill).is_mastered) { none } else { "skills_missing" }
 }
 
 // ## Changing the course

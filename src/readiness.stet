@@ -20,6 +20,11 @@ spec fn has_mastered(standing: Standing, skill_id: Int) -> Bool {
   any cell in standing.cells { cell.skill_id == skill_id and cell.is_mastered }
 }
 
+// They've begun a pattern at this step or a higher one.
+spec fn has_reached(standing: Standing, course: [Stage], step: Int) -> Bool {
+  any stage in course { standing.begun.has(stage.pattern_id) and stage.step >= step }
+}
+
 // Returns the earliest pattern that they haven't begun.
 pub fn Standing.next_stage(self, course: [Stage]) -> Stage? {
   claim (result is none) == every stage in course { @begun.has(stage.pattern_id) }
@@ -28,6 +33,9 @@ pub fn Standing.next_stage(self, course: [Stage]) -> Stage? {
       and not @begun.has(next.pattern_id)
       and every stage in course { stage.step >= next.step or @begun.has(stage.pattern_id) }
   }
+
+  // Nobody is sent back.
+  claim if result is some(next) { not has_reached(self, course, next.step) }
 
   course.filter(stage => not @begun.has(stage.pattern_id)).min_by(stage => stage.step)
 }
@@ -88,4 +96,43 @@ pub fn Standing.weaknesses(self, course: [Stage]) -> List<Int> {
 
   if @next_stage(course) is some(next) { return @unmastered(next.requires) }
   @unmastered(Set.of(course.flat_map(stage => copy stage.exercises)).keys().sorted())
+}
+
+// ## What a pattern below a student's furthest step can't do to them
+
+// The database's unique key on `step` makes this true of every course.
+spec fn has_own_steps(course: [Stage]) -> Bool { course.all_distinct(stage => stage.step) }
+
+pub proof fn adding_an_early_pattern_changes_nothing(
+  standing: Standing,
+  course: [Stage],
+  added: Stage,
+  longer: [Stage],
+) {
+  require has_own_steps(course), has_reached(standing, course, added.step)
+  require every stage in course { longer.has(stage) }
+  require every stage in longer { course.has(stage) or stage == added }
+
+  claim standing.next_stage(longer) == standing.next_stage(course)
+  claim standing.is_ready(longer) == standing.is_ready(course)
+}
+
+pub proof fn beginning_an_early_pattern_changes_nothing(
+  standing: Standing,
+  course: [Stage],
+  pattern_id: Int,
+  later: Standing,
+) {
+  require has_own_steps(course)
+  require every stage in course {
+    if stage.pattern_id == pattern_id { has_reached(standing, course, stage.step) }
+  }
+
+  require later.cells == standing.cells
+  require every id: Int {
+    later.begun.has(id) == (standing.begun.has(id) or id == pattern_id)
+  }
+
+  claim later.next_stage(course) == standing.next_stage(course)
+  claim later.is_ready(course) == standing.is_ready(course)
 }
