@@ -2,16 +2,16 @@
 
 ## Open questions about the spec
 - **Should `more_garments` allow for the fabrics?** Taken as no: it only counts toward `garments_needed`. A garment gives one fabric, so if a skill needs more fabrics than garments, it can be 0 while another garment has to be sewn. The alternative is to refuse such a skill, or to show the larger number.
-- **Should a pattern that's inserted early hold back senior students?** Taken as yes: they have to begin it before anything new. The alternative is to skip patterns below the furthest that a student has begun.
 
 ## Rules that must always hold
 1. I've mastered a skill exactly when I have recent, passing, unaided work in it on the required number of different garments and of different fabrics.
 2. Resewing a part never gives me a second piece of evidence.
 3. High marks in one skill never make up for a required skill that I'm missing.
-4. Nobody moves on to a new kind of garment before they're ready, and nobody who is ready is held back.
+4. Nobody begins a kind of garment that's new to them with a required skill missing, or skips a pattern above their furthest step. Nobody who is ready is held back.
 5. Everyone in my lesson group shares its weakness, the group is small, and if I have a weakness I'm in exactly one group.
 6. No other student sees my work, and no student can change a mark.
 7. A mark is never rewritten or lost. A mistaken one is withdrawn, and stays on record.
+8. Adding a pattern below my furthest step never changes my next pattern, or whether I'm ready for it.
 
 ## Other rules
 - Two garments of one pattern are different garments.
@@ -26,8 +26,10 @@
 - Withdrawing a mark lets the sewing before it stand again. A withdrawal is final, and repeating one changes nothing.
 - An advance that rested on a mistaken mark can only be undone by deleting the new garment before it's marked. After that the student keeps the pattern, even if every mark is withdrawn.
 - A change to a skill or a pass score applies at once, to old marks too. No garment that was begun is taken back.
-- The next pattern is the lowest step that the student hasn't begun, so a pattern that's inserted early in the course becomes everyone's next. The current garment needn't be finished first.
-- A weakness is an unmastered skill that the next pattern requires. Once a student has begun every pattern, it's any unmastered skill that the course exercises. A student who is ready has none.
+- A student's furthest step is the highest among the patterns that they've begun, as the course has them now. So moving a pattern, or deleting an unmarked garment, shows at once.
+- The next pattern is the one with the lowest step above their furthest, or the first of the course if they've begun nothing. A later one gets 409 `not_next`. The current garment needn't be finished first.
+- A pattern below their furthest step that they've never begun is optional, and never their next. They may begin it exactly when every skill that it requires is mastered, and otherwise get 409 `skills_missing`. Beginning it leaves their next pattern as it was.
+- A weakness is an unmastered skill that the next pattern requires, so a student who is ready has none. A student with no pattern above their furthest has no next pattern and isn't `is_ready`. Their weaknesses are the unmastered skills that any pattern exercises, optional ones included.
 - A student practices their most widely shared weakness, unless another one gives a lone student company. Someone for whom no partner can be spared gets a group of one, as does the odd one out among pairs. No two students who are left alone share a weakness.
 - A pair is never split up or moved to give a third student company. So a lone student may share a weakness with someone in a pair, and the groups don't always leave the fewest alone.
 - `/lesson-groups` ignores a `student_id` that isn't a current student's.

@@ -4,7 +4,7 @@ An HTTP service on Postgres for a sewing school. Teachers mark each part of the 
 
 - A **skill**, such as collars, is mastered with passing, unaided work on `garments_needed` different garments and `fabrics_needed` different fabrics, sewn in the last `recent_days`.
 - A **pattern** is a kind of garment, such as a yukata. It has a `step` in the course, the skills that it `requires`, and one **part** for each skill that it exercises, with its own `pass_score`.
-- A **garment** is one physical piece. A student may repeat any pattern that they've begun, and may begin the next one once all that it requires is mastered.
+- A **garment** is one physical piece. A student may repeat any pattern that they've begun, and may begin the next one once all that it requires is mastered. The next is the first above the furthest step that they've begun. One below that step is **optional**: they may begin it on the same terms, but never have to.
 - A **mark** records one sewing of one part. If a part is resewn, its latest unaided sewing stands.
 
 NOTES.md has the finer rules, and the questions that the spec left open.
@@ -58,14 +58,16 @@ The grid and the lesson groups read every mark of 100 students at a time. That w
 
 ## What's proved, and what's tested
 
-Proved, for any rows that the database returns, as long as no two marks or students share an id:
+Proved, for any rows that the database returns, as long as no two marks, students or patterns share an id, and no two patterns share a step:
 - A mark is evidence exactly when it's for that skill, unaided, passing and recent, and its part hasn't since been resewn unaided.
 - A garment gives a skill one piece of evidence at most, however often the part is resewn.
 - A skill is mastered exactly when its evidence has enough garments and enough different fabrics. "Enough" and "recent" go by that skill's own `garments_needed`, `fabrics_needed` and `recent_days`.
 - A student is judged on all of the marks and garments that were read for them, and on nobody else's.
-- A student is cleared to begin a new pattern exactly when it's their next, and each skill that it requires is mastered.
+- A student's next pattern is the lowest above every step that they've begun, and they have none only if there's no such pattern.
+- A student is cleared to begin a new pattern exactly when it's their next or it's optional, and each skill that it requires is mastered. So nobody skips a pattern above their furthest step.
+- Adding a pattern below a student's furthest step, or beginning one, changes neither their next pattern nor whether they're ready for it.
 - A garment is only saved for a student who was cleared for its pattern, or has begun it before, going by their own work as it was read in the same transaction. That covers any route that's added later, within the limits below. `POST /garments` saves one at most, for the student and pattern that it looked up by the request's ids, and once it has read their work, it doesn't refuse a student who is cleared.
-- The grid and a student's progress show those same cells and weaknesses, and say `is_ready` exactly when the student is cleared. Each mark's verdict is true of it, and `counts_until`, `more_garments` and `more_fabrics` follow from the skill's numbers.
+- The grid and a student's progress show those same cells and weaknesses, and say `is_ready` exactly when the student is cleared for their next pattern. Each mark's verdict is true of it, and `counts_until`, `more_garments` and `more_fabrics` follow from the skill's numbers.
 - No lesson group is empty or over the size that was asked for, and everyone in it has its weakness. Of the students who were read, each one with a weakness is in exactly one, and nobody else is in any.
 
 Where the proofs stop:

@@ -11,6 +11,10 @@ pub data Stage is Row {
   exercises: List<Int>,
 }
 
+// The database's keys make these true of every course.
+spec fn has_own_ids(course: [Stage]) -> Bool { course.all_distinct(stage => stage.pattern_id) }
+spec fn has_own_steps(course: [Stage]) -> Bool { course.all_distinct(stage => stage.step) }
+
 // The patterns that one student has begun, and their row of the grid.
 pub data Standing { begun: List<Int>, cells: List<Cell> }
 
@@ -25,19 +29,25 @@ spec fn has_reached(standing: Standing, course: [Stage], step: Int) -> Bool {
   any stage in course { standing.begun.has(stage.pattern_id) and stage.step >= step }
 }
 
-// Returns the earliest pattern that they haven't begun.
+// Returns the highest step among the patterns that they've begun.
+fn Standing.furthest_step(self, course: [Stage]) -> Int? {
+  course.filter_map(stage => if @begun.has(stage.pattern_id) { stage.step } else { none }).max()
+}
+
+// Returns the earliest pattern above their furthest step.
 pub fn Standing.next_stage(self, course: [Stage]) -> Stage? {
-  claim (result is none) == every stage in course { @begun.has(stage.pattern_id) }
+  claim (result is none) == every stage in course { has_reached(self, course, stage.step) }
   claim if result is some(next) {
-    course.has(next)
-      and not @begun.has(next.pattern_id)
-      and every stage in course { stage.step >= next.step or @begun.has(stage.pattern_id) }
+    course.has(next) and not @begun.has(next.pattern_id) and every stage in course {
+      stage.step >= next.step or has_reached(self, course, stage.step)
+    }
   }
 
   // Nobody is sent back.
   claim if result is some(next) { not has_reached(self, course, next.step) }
 
-  course.filter(stage => not @begun.has(stage.pattern_id)).min_by(stage => stage.step)
+  furthest = @furthest_step(course) else return course.min_by(stage => stage.step)
+  course.filter(stage => stage.step > furthest).min_by(stage => stage.step)
 }
 
 pub fn Standing.unmastered(self, skills: [Int]) -> List<Int> {
@@ -56,30 +66,55 @@ pub fn Standing.is_ready(self, course: [Stage]) -> Bool {
   @next_stage(course) is some(next) and @unmastered(next.requires).is_empty()
 }
 
-// Says why they may not begin a garment of this pattern. They may always repeat a pattern, since
-// that's how they earn evidence.
-pub fn Standing.refusal(self, course: [Stage], pattern_id: Int) -> Refusal? {
-  claim (result is none)
-    == (@begun.has(pattern_id)
-      or @is_ready(course) and @next_stage(course) is some(next) and next.pattern_id == pattern_id)
+// Returns the pattern with this id, if it's their next or they're already past its step.
+fn Standing.within_reach(self, course: [Stage], pattern_id: Int) -> Stage? {
+  if @next_stage(course) is some(next) and next.pattern_id == pattern_id { return next }
+  furthest = try @furthest_step(course)
+  course.first_where(stage => stage.pattern_id == pattern_id and stage.step <= furthest)
+}
 
-  // Nobody gets to a new pattern with a required skill missing, or by skipping an earlier one.
+// Says why they may not begin a garment of this pattern. They may always repeat a pattern, since
+// that's how they earn evidence. One below their furthest step is optional, and takes only the
+// skills that it requires.
+pub fn Standing.refusal(self, course: [Stage], pattern_id: Int) -> Refusal? {
+  spec is_behind = any stage in course {
+    stage.pattern_id == pattern_id and has_reached(self, course, stage.step)
+  }
+
+  spec is_next = @next_stage(course) is some(next) and next.pattern_id == pattern_id
+
+  claim if @begun.has(pattern_id) { result is none }
+  claim if is_next { (result is none) == @is_ready(course) }
+  claim (result == :not_next) == not (@begun.has(pattern_id) or is_next or is_behind)
+
+  // An optional pattern is open to them exactly when they've mastered all that it requires.
+  claim if is_behind and not @begun.has(pattern_id) and has_own_ids(course) {
+    every stage in course {
+      if stage.pattern_id == pattern_id {
+        (result is none) == every skill_id in stage.requires { has_mastered(self, skill_id) }
+      }
+    }
+  }
+
+  // Nobody gets to a new pattern with a required skill missing, or by skipping one that's above
+  // their furthest step.
   claim if result is none and not @begun.has(pattern_id) {
     any stage in course {
       stage.pattern_id == pattern_id
         and (every skill_id in stage.requires { has_mastered(self, skill_id) })
-        and every other in course { other.step >= stage.step or @begun.has(other.pattern_id) }
+        and every other in course {
+          other.step >= stage.step or has_reached(self, course, other.step)
+        }
     }
   }
 
   if @begun.has(pattern_id) { return none }
-  next = @next_stage(course) else return :not_next
-  if next.pattern_id != pattern_id { return :not_next }
-  if @is_ready(course) { none } else { :skills_missing }
+  wanted = @within_reach(course, pattern_id) else return :not_next
+  if @unmastered(wanted.requires).is_empty() { none } else { :skills_missing }
 }
 
-// Returns the skills that keep them from their next pattern. Once they've begun the last one, it
-// returns those of the whole course that they haven't mastered.
+// Returns the skills that keep them from their next pattern. Once they have none, it returns those
+// of the whole course that they haven't mastered, optional patterns included.
 pub fn Standing.weaknesses(self, course: [Stage]) -> List<Int> {
   claim every skill_id in result { not has_mastered(self, skill_id) }
   claim if @next_stage(course) is some(next) { result == @unmastered(next.requires) }
@@ -99,9 +134,6 @@ pub fn Standing.weaknesses(self, course: [Stage]) -> List<Int> {
 }
 
 // ## What a pattern below a student's furthest step can't do to them
-
-// The database's unique key on `step` makes this true of every course.
-spec fn has_own_steps(course: [Stage]) -> Bool { course.all_distinct(stage => stage.step) }
 
 pub proof fn adding_an_early_pattern_changes_nothing(
   standing: Standing,

@@ -37,6 +37,19 @@ test "at the end of the course, a weakness is any of its skills that isn't maste
   expect student.weaknesses(course) == [1, 3]
 }
 
+test "a pattern below the furthest step is never next, and takes only the skills it requires" {
+  student = standing([3], mastered: [1])
+  expect student.next_stage(course) is none and not student.is_ready(course)
+  expect [1, 2, 3, 99].map(id => student.refusal(course, id))
+    == [none, some(:skills_missing), none, some(:not_next)]
+  expect standing([3], mastered: [1, 2]).refusal(course, 2) is none
+  expect standing([2], mastered: []).next_stage(course)?.pattern_id == 3
+}
+
+test "with no next pattern, a skill that only optional patterns exercise is a weakness too" {
+  expect standing([3], mastered: [1, 3]).weaknesses(course) == [2]
+}
+
 test "an empty course has nothing to be ready for" {
   expect not standing([], []).is_ready([]) and standing([], []).weaknesses([]).is_empty()
 }
