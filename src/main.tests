@@ -821,7 +821,14 @@ fn Seniors.expect_refusal(self, student: Person, pattern_id: Int, code: Str) {
   expect reply.status() == 409 and reply.text_at("code") == code
 }
 
-test "senior students keep their place as the course changes" {
+// Returns the garments and fabrics that the student has for a skill, and then how many more of
+// each.
+fn tally(student: Person, skill_id: Int) -> (Int, Int, Int, Int) {
+  skill = progress_of(student).skills[skill_id - 1]
+  (skill.garments, skill.fabrics, skill.more_garments, skill.more_fabrics)
+}
+
+test "senior students keep their place as the course changes, and see what's really left" {
   with_server(() => {
     school = add_seniors()
     Seniors { teacher, aiko, ben, chie, dai } = school
@@ -858,6 +865,18 @@ test "senior students keep their place as the course changes" {
     school.expect_row(aiko, next: none, is_ready: false, weaknesses: [hem])
     expect teacher.delete("/garments/{last.int_at("id")}").status() == 204
     school.expect_row(aiko, next: awase, is_ready: true, weaknesses: [])
+
+    // A third fabric takes a third garment.
+    expect tally(aiko, hem) == (2, 2, 1, 1)
+    expect tally(dai, hem) == (0, 0, 3, 3) and tally(dai, collar) == (0, 0, 2, 2)
+
+    // Once she has the third garment, resewing it in another fabric is enough.
+    her_hitoe = teacher.get("/garments?student_id={aiko.id}").int_at("items.2.id")
+    work = Work { skill_id: hem, fabric_id: cotton, score: 85 }
+    expect mark(teacher, her_hitoe, work).status() == 201
+    expect tally(aiko, hem) == (3, 2, 0, 1)
+    expect mark(teacher, her_hitoe, Work { ..work, fabric_id: silk }).status() == 201
+    expect tally(aiko, hem) == (3, 3, 0, 0) and progress_of(aiko).skills[hem - 1].is_mastered
   })
 }
 
