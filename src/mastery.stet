@@ -192,6 +192,9 @@ pub fn assess(attempts: [Attempt], standard: Standard, now: Moment) -> Cell {
   claim result.is_mastered
     == (result.garments >= standard.garments_needed and result.fabrics >= standard.fabrics_needed)
 
+  // A garment gives a skill one fabric at most.
+  claim result.fabrics <= result.garments
+
   // Nobody masters a skill that they've never passed by themselves.
   claim if result.is_mastered {
     any attempt in attempts {

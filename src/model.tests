@@ -210,6 +210,13 @@ pub fn School.progress(self, student: Student) -> Progress {
   }
 }
 
+// At best, each garment is sewn or resewn in a fabric of its own.
+fn garments_left(cell: Cell, skill: Skill) -> Int {
+  var garments = cell.garments
+  while garments < skill.garments_needed or garments < skill.fabrics_needed { garments += 1 }
+  garments - cell.garments
+}
+
 fn School.skill_progress(self, student: Student, skill: Skill) -> SkillProgress {
   cell = @cell(student, skill)
   SkillProgress {
@@ -218,7 +225,7 @@ fn School.skill_progress(self, student: Student, skill: Skill) -> SkillProgress 
     is_mastered: cell.is_mastered,
     garments: cell.garments,
     fabrics: cell.fabrics,
-    more_garments: skill.garments_needed - min(cell.garments, skill.garments_needed),
+    more_garments: garments_left(cell, skill),
     more_fabrics: skill.fabrics_needed - min(cell.fabrics, skill.fabrics_needed),
     marks: @marks_of(student, skill).map(mark => {
       verdict = @verdict(student, skill, mark)

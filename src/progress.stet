@@ -108,6 +108,18 @@ fn skill_progress(skill: Skill, attempts: [Attempt], now: Moment) -> SkillProgre
   claim is_shortfall(result.more_garments, result.garments, skill.garments_needed)
   claim is_shortfall(result.more_fabrics, result.fabrics, skill.fabrics_needed)
 
+  // They're asked for enough garments to carry the fabrics that they need, at one to a garment.
+  claim result.garments + result.more_garments >= result.fabrics + result.more_fabrics
+
+  // Whatever they go on to sew, they can't master the skill on fewer garments than they were told.
+  claim every sewn: List<Attempt> {
+    if mastery.assess(sewn, standings.standard_of(skill), now) returns later {
+      if later.is_mastered {
+        result.more_garments <= max(later.garments - result.garments, 0)
+      }
+    }
+  }
+
   // Nobody is told that nothing is left to do for a skill that holds them back, or the reverse.
   claim result.is_mastered == (result.more_garments == 0 and result.more_fabrics == 0)
 
