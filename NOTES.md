@@ -1,7 +1,7 @@
 # Notes
 
 ## Open questions about the spec
-- **Should `more_garments` allow for the fabrics?** Taken as no: it only counts toward `garments_needed`. A garment gives one fabric, so if a skill needs more fabrics than garments, it can be 0 while another garment has to be sewn. The alternative is to refuse such a skill, or to show the larger number.
+None.
 
 ## Rules that must always hold
 1. I've mastered a skill exactly when I have recent, passing, unaided work in it on the required number of different garments and of different fabrics.
@@ -12,6 +12,7 @@
 6. No other student sees my work, and no student can change a mark.
 7. A mark is never rewritten or lost. A mistaken one is withdrawn, and stays on record.
 8. Adding a pattern below my furthest step never changes my next pattern, or whether I'm ready for it.
+9. Progress never tells me that I need fewer garments for a skill than I really do, or more.
 
 ## Other rules
 - Two garments of one pattern are different garments.
@@ -19,6 +20,7 @@
 - Resewing may supply a missing fabric, and makes old evidence recent again. With two cotton garments, resewing one collar in wool makes two garments and two fabrics.
 - Of two sewings of a part with the same `sewn_at`, the one that was marked last stands.
 - A mark counts through exactly `recent_days` times 24 hours after `sewn_at`, which can't be in the future or before 1970.
+- `more_garments` is the fewest further garments on which the skill has to be passed: the larger of `garments_needed` and `fabrics_needed`, less `garments`, and never below 0. One that's already begun can be among them. It's 0 where resewing in another fabric would be enough.
 - Mastery can lapse. The student keeps the right to repeat any pattern that they've begun.
 - The school sets how many garments and fabrics a skill needs, how recent they must be, and what passes. The time taken is recorded and shown, and doesn't affect mastery.
 - A score equal to the pass score passes. A failure on one garment doesn't cancel a pass on another.

@@ -7,7 +7,7 @@ An HTTP service on Postgres for a sewing school. Teachers mark each part of the 
 - A **garment** is one physical piece. A student may repeat any pattern that they've begun, and may begin the next one once all that it requires is mastered. The next is the first above the furthest step that they've begun. One below that step is **optional**: they may begin it on the same terms, but never have to.
 - A **mark** records one sewing of one part. If a part is resewn, its latest unaided sewing stands.
 
-NOTES.md has the finer rules, and the questions that the spec left open.
+NOTES.md has the finer rules.
 
 ## Running it
 
@@ -68,6 +68,7 @@ Proved, for any rows that the database returns, as long as no two marks, student
 - Adding a pattern below a student's furthest step, or beginning one, changes neither their next pattern nor whether they're ready for it.
 - A garment is only saved for a student who was cleared for its pattern, or has begun it before, going by their own work as it was read in the same transaction. That covers any route that's added later, within the limits below. `POST /garments` saves one at most, for the student and pattern that it looked up by the request's ids, and once it has read their work, it doesn't refuse a student who is cleared.
 - The grid and a student's progress show those same cells and weaknesses, and say `is_ready` exactly when the student is cleared for their next pattern. Each mark's verdict is true of it, and `counts_until`, `more_garments` and `more_fabrics` follow from the skill's numbers.
+- `more_garments` is the larger of `garments_needed` and `fabrics_needed`, less `garments`, and never below 0. No further work can master the skill on fewer.
 - No lesson group is empty or over the size that was asked for, and everyone in it has its weakness. Of the students who were read, each one with a weakness is in exactly one, and nobody else is in any.
 
 Where the proofs stop:
@@ -82,6 +83,7 @@ Checked by the database, on every write:
 
 Only tested:
 - The whole server, against the plain model in src/model.tests. Over three random terms, the grid, a student's progress and the lesson groups are compared after each step, while skills, pass scores, patterns and the date change.
+- That passing on `more_garments` further garments, with any resewing in other fabrics, does master the skill, over generated histories.
 - Who may see and change what, on every route, and that a student's replies are the same with or without another student's garment, mark or withdrawal, and whatever its score. That leaves out how long a reply takes, and the gaps between ids (NOTES.md).
 - Marking, withdrawing, deleting and advancing while others act at the same time, a school of 250 students whose teachers mark at once, and twelve teachers who read the grid and the groups at once, for 100 students with 3,600 marks each.
 - That generated requests get no 500, and that a fabric can't be listed again under another case, width or spacing, or with invisible characters, even if it was saved by an earlier version.

@@ -105,7 +105,8 @@ fn skill_progress(skill: Skill, attempts: [Attempt], now: Moment) -> SkillProgre
   claim result.is_mastered == shown.is_mastered
   claim result.garments == shown.garments and result.fabrics == shown.fabrics
 
-  claim is_shortfall(result.more_garments, result.garments, skill.garments_needed)
+  spec larger_need = max(skill.garments_needed, skill.fabrics_needed)
+  claim is_shortfall(result.more_garments, result.garments, larger_need)
   claim is_shortfall(result.more_fabrics, result.fabrics, skill.fabrics_needed)
 
   // They're asked for enough garments to carry the fabrics that they need, at one to a garment.
@@ -153,13 +154,15 @@ fn skill_progress(skill: Skill, attempts: [Attempt], now: Moment) -> SkillProgre
     }
   })
 
+  // A garment gives a skill only one fabric, so each fabric takes a garment of its own.
+  fewest_garments = max(skill.garments_needed, skill.fabrics_needed)
   SkillProgress {
     skill_id: skill.id,
     name: skill.name,
     is_mastered: cell.is_mastered,
     garments: cell.garments,
     fabrics: cell.fabrics,
-    more_garments: max(skill.garments_needed - cell.garments, 0),
+    more_garments: max(fewest_garments - cell.garments, 0),
     more_fabrics: max(skill.fabrics_needed - cell.fabrics, 0),
     marks,
   }
