@@ -71,7 +71,6 @@ fn load_needs(
 
   var needs = List<Need>()
   for batch in students.chunks(batch_size) {
-    invariant needs.size <= students.size or not students.all_distinct(student => student.id)
     invariant if students.all_distinct(student => student.id) {
       _rest.remaining().flat_map(later => later) == students[needs.size..]
         and needs.map(need => need.student_id) == students[..needs.size].map(student => student.id)
