@@ -86,5 +86,6 @@ Only tested:
 - That passing on `more_garments` further garments, with any resewing in other fabrics, does master the skill, over generated histories.
 - Who may see and change what, on every route, and that a student's replies are the same with or without another student's garment, mark or withdrawal, and whatever its score. That leaves out how long a reply takes, and the gaps between ids (NOTES.md).
 - Marking, withdrawing, deleting and advancing while others act at the same time, a school of 250 students whose teachers mark at once, and twelve teachers who read the grid and the groups at once, for 100 students with 3,600 marks each.
+- A course of 1,000 patterns, whose 100 students have passed over every other one.
 - That generated requests get no 500, and that a fabric can't be listed again under another case, width or spacing, or with invisible characters, even if it was saved by an earlier version.
 - That groups are even, and that no two students who are left alone share a weakness. Another grouping may sometimes leave fewer alone (NOTES.md).
