@@ -13,6 +13,9 @@ None.
 7. A mark is never rewritten or lost. A mistaken one is withdrawn, and stays on record.
 8. Adding a pattern below my furthest step never changes my next pattern, or whether I'm ready for it.
 9. Progress never tells me that I need fewer garments for a skill than I really do, or more.
+10. If I follow my plan and pass every sewing unaided, only its blocked skills are left in my way on the day that I planned for.
+11. My plan never has a sewing that I could do without, or a garment that I'd be refused today.
+12. No other student sees my plan.
 
 ## Other rules
 - Two garments of one pattern are different garments.
@@ -29,16 +32,25 @@ None.
 - An advance that rested on a mistaken mark can only be undone by deleting the new garment before it's marked. After that the student keeps the pattern, even if every mark is withdrawn.
 - A change to a skill or a pass score applies at once, to old marks too. No garment that was begun is taken back.
 - A student's furthest step is the highest among the patterns that they've begun, as the course has them now. So moving a pattern, or deleting an unmarked garment, shows at once.
+- Moving a pattern later carries along everyone who has begun it, and the patterns that it passes become optional for them. The owner has accepted this, so it's settled.
 - The next pattern is the one with the lowest step above their furthest, or the first of the course if they've begun nothing. A later one gets 409 `not_next`. The current garment needn't be finished first.
 - A pattern below their furthest step that they've never begun is optional, and never their next. They may begin it exactly when every skill that it requires is mastered, and otherwise get 409 `skills_missing`. Beginning it leaves their next pattern as it was.
 - A weakness is an unmastered skill that the next pattern requires, so a student who is ready has none. A student with no pattern above their furthest has no next pattern and isn't `is_ready`. Their weaknesses are the unmastered skills that any pattern exercises, optional ones included.
+- A plan is for the student's weaknesses as they'd stand in `days` times 24 hours, with no further work. Its sewings are taken to be recent then, so each has to be sewn within its skill's `recent_days` of that day. Withdrawn marks play no part in it.
+- A weakness is short while its `more_garments`, as of that day, exceeds the garments, begun or planned, that have its part and give it no evidence. While any is short, the plan adds a garment of the pattern with parts for the most short weaknesses, and on a tie the highest step. It chooses among the patterns that the student has begun and the optional ones that they may begin today, never their next.
+- A weakness is blocked with `too_few_fabrics` if the school lists fewer fabrics than it needs, and otherwise with `no_pattern` if it's short and none of those patterns has its part. It gets no sewings and causes no new garment.
+- Every other weakness gets the larger of its `more_garments` and `more_fabrics` in sewings. Of the ways to master it with those, the plan takes the fewest changes of fabric, then the fewest resewings, then the newest garments. Planned garments are the newest, in the order chosen, and one that's left with no sewings isn't listed.
+- A part's own fabric is that of its latest mark, or else of its garment's earliest, aided or not, and any other is a change. Latest and earliest go by `sewn_at`, and then by the order of marking.
+- A garment with no marks takes any fabric without a change, and its sewings share one if one would do for them all, given the rest of the plan. Of equally good fabrics, the plan takes the lowest id.
+- Where it's still a tie, the part whose own fabric has the highest id is the one to change, and then the newest. Garments with no marks get their fabrics in the order listed, and then the parts that change do.
+- `risks_mark_id` names the part's mark that counts today, even if it will have lapsed by the day that's planned for.
 - A student practices their most widely shared weakness, unless another one gives a lone student company. Someone for whom no partner can be spared gets a group of one, as does the odd one out among pairs. No two students who are left alone share a weakness.
 - A pair is never split up or moved to give a third student company. So a lone student may share a weakness with someone in a pair, and the groups don't always leave the fewest alone.
 - `/lesson-groups` ignores a `student_id` that isn't a current student's.
 - Two skills, or two fabrics, can't have names that differ only in case, character width, spaces or invisible characters. Any such pair that was saved earlier stays, and one of two such skills has to be renamed before it can be changed.
 - A name needs at least one visible character.
 - A part that has been marked can't be dropped from its pattern. A pattern that names an unknown skill gets 409.
-- A closed account can't sign in or be reopened, though a request that it had just sent may still finish. Its student leaves the grid and the groups, and has no progress page, but teachers still see their garments and marks. The first head's account can't be closed.
+- A closed account can't sign in or be reopened, though a request that it had just sent may still finish. Its student leaves the grid and the groups, and has no progress page or plan, but teachers still see their garments and marks. The first head's account can't be closed.
 - Closing a head's account doesn't end the tokens that they issued. A head sees each token that they issue, so replace those when one leaves on bad terms.
 - Garments and marks are numbered in order, so the gaps between a student's own ids show how many were added for others, though not for whom or with what score.
 - Any teacher may mark any student's work, and withdraw any mark.
