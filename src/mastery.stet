@@ -220,3 +220,12 @@ pub fn assess(attempts: [Attempt], standard: Standard, now: Moment) -> Cell {
     is_mastered: pieces.size >= standard.garments_needed and fabrics >= standard.fabrics_needed,
   }
 }
+
+// A garment gives a skill only one fabric, so each fabric takes a garment of its own.
+pub fn Cell.more_garments(self, standard: Standard) -> Size {
+  max(max(standard.garments_needed, standard.fabrics_needed) - @garments, 0)
+}
+
+pub fn Cell.more_fabrics(self, standard: Standard) -> Size {
+  max(standard.fabrics_needed - @fabrics, 0)
+}

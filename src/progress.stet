@@ -154,16 +154,14 @@ fn skill_progress(skill: Skill, attempts: [Attempt], now: Moment) -> SkillProgre
     }
   })
 
-  // A garment gives a skill only one fabric, so each fabric takes a garment of its own.
-  fewest_garments = max(skill.garments_needed, skill.fabrics_needed)
   SkillProgress {
     skill_id: skill.id,
     name: skill.name,
     is_mastered: cell.is_mastered,
     garments: cell.garments,
     fabrics: cell.fabrics,
-    more_garments: max(fewest_garments - cell.garments, 0),
-    more_fabrics: max(skill.fabrics_needed - cell.fabrics, 0),
+    more_garments: cell.more_garments(standard),
+    more_fabrics: cell.more_fabrics(standard),
     marks,
   }
 }
