@@ -113,6 +113,24 @@ pub fn Standing.refusal(self, course: [Stage], pattern_id: Int) -> Refusal? {
   if @unmastered(wanted.requires).is_empty() { none } else { :skills_missing }
 }
 
+// Returns the patterns that they may begin without advancing: those that they've begun before, and
+// the optional ones that are open to them.
+pub fn Standing.practice_stages(self, course: [Stage]) -> List<Stage> {
+  claim every stage in result { course.has(stage) }
+  claim if has_own_ids(course) {
+    every stage in course {
+      result.has(stage)
+        == (@refusal(course, stage.pattern_id) is none and @next_stage(course) != stage)
+    }
+  }
+
+  furthest = @furthest_step(course) else return []
+  course.filter(stage => {
+    stage.step <= furthest
+      and (@begun.has(stage.pattern_id) or @unmastered(stage.requires).is_empty())
+  })
+}
+
 // Returns the skills that keep them from their next pattern. Once they have none, it returns those
 // of the whole course that they haven't mastered, optional patterns included.
 pub fn Standing.weaknesses(self, course: [Stage]) -> List<Int> {

@@ -50,6 +50,18 @@ test "with no next pattern, a skill that only optional patterns exercise is a we
   expect standing([3], mastered: [1, 3]).weaknesses(course) == [2]
 }
 
+fn practice_ids(student: Standing) -> List<Int> {
+  student.practice_stages(course).map(stage => stage.pattern_id)
+}
+
+test "a student practices on what they've begun and on open optional patterns, never their next" {
+  expect practice_ids(standing([], mastered: [1, 2])).is_empty()
+  expect practice_ids(standing([1], mastered: [1, 2])) == [1]
+  expect practice_ids(standing([2], mastered: [])) == [1, 2]
+  expect practice_ids(standing([3], mastered: [1])) == [3, 1]
+  expect practice_ids(standing([3], mastered: [1, 2])) == [3, 1, 2]
+}
+
 test "an empty course has nothing to be ready for" {
   expect not standing([], []).is_ready([]) and standing([], []).weaknesses([]).is_empty()
 }
