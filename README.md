@@ -1,6 +1,6 @@
 # Kimono Sewing Progress
 
-An HTTP service on Postgres for a sewing school. Teachers mark each part of the garments that students sew. The service pools those marks into a student-by-skill grid, tells each student what stands between them and their next garment, and suggests small lesson groups that share a weakness.
+An HTTP service on Postgres for a sewing school. Teachers mark each part of the garments that students sew. The service pools those marks into a student-by-skill grid, tells each student what stands between them and their next garment and what to sew to get there, and suggests small lesson groups that share a weakness.
 
 - A **skill**, such as collars, is mastered with passing, unaided work on `garments_needed` different garments and `fabrics_needed` different fabrics, sewn in the last `recent_days`.
 - A **pattern** is a kind of garment, such as a yukata. It has a `step` in the course, the skills that it `requires`, and one **part** for each skill that it exercises, with its own `pass_score`.
@@ -28,6 +28,7 @@ Once it's listening, this sets up a small course, and marks a student's first co
     api /garments '{"student_id": 2, "pattern_id": 1}'
     api /garments/1/marks '{"skill_id": 1, "fabric_id": 1, "score": 85, "minutes": 90, "help": "unaided"}'
     api /students/2/progress
+    api /students/2/plan
     api /grid
     api /lesson-groups
 
@@ -41,6 +42,7 @@ Send a token as `Authorization: Bearer …`. The roles are `student`, `teacher` 
 | `GET /skills`, `/fabrics`, `/patterns` | student | Lists the course |
 | `GET /garments?student_id=`, `/garments/:id/marks` | student | Lists work |
 | `GET /students/:id/progress` | student | Shows the next pattern, the `weaknesses` in its way, the `more_garments` and `more_fabrics` that each skill needs, and each mark's verdict: `counts`, `aided`, `below_pass`, `too_old` or `resewn` |
+| `GET /students/:id/plan?days=` | student | Plans the fewest `sewings` that master the weaknesses that the student would have in `days` (0 to 365, by default 0). Each of its `garments` has a `pattern_id`, and a `garment_id` unless it's new. A sewing has `skill_id`, `fabric_id` and `is_resewing`, and `risks_mark_id` if failing it would lose a mark that counts. A skill that can't be planned is `blocked`, with the `reason` `too_few_fabrics` or `no_pattern` |
 | `GET /grid` | teacher | Shows each student's skills, and who `is_ready` to advance |
 | `GET /lesson-groups?size=&student_id=` | teacher | Suggests groups of up to `size` (2 to 8, by default 4). Repeat `student_id` to group only those who are present |
 | `POST /garments` | teacher | Begins a garment, or refuses with 409 `not_next` or `skills_missing` |

@@ -18,6 +18,7 @@ import ./garments
 import ./marks
 import ./grid
 import ./progress
+import ./plans
 import ./lessons
 import ./standings
 
@@ -43,6 +44,7 @@ fn add_routes(edit router: http.Router<Text>) {
   marks.add_routes(edit router)
   grid.add_routes(edit router)
   progress.add_routes(edit router)
+  plans.add_routes(edit router)
   lessons.add_routes(edit router)
   router.health("/healthz", () => true)
 }

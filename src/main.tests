@@ -1,4 +1,5 @@
 // These tests run the real server beside an empty database, on a simulated network and clock.
+import arrays
 import json { Json }
 import keys { FakeKeys }
 import random
@@ -751,6 +752,7 @@ test "a student who has left is in no group and has no progress, but their work 
 
     expect sato.get("/lesson-groups?student_id={aiko.id}").json_at("groups") == "[]"
     expect sato.get("/students/{aiko.id}/progress").status() == 404
+    expect sato.get("/students/{aiko.id}/plan").status() == 404
     expect aiko.client.get("/garments/{id}/marks").status() == 401
     expect sato.get("/garments?student_id={aiko.id}").int_at("items.0.id") == id
     expect sato.get("/garments/{id}/marks").int_at("items.size") == 1
@@ -880,6 +882,183 @@ test "senior students keep their place as the course changes, and see what's rea
   })
 }
 
+// ## A student's plan
+
+fn plan_of(student: Person, query: Str = "") -> model.Plan {
+  json.decode_strict<model.Plan>(student.client.get("/students/{student.id}/plan{query}").body)
+}
+
+fn expect_plan(student: Person, garments: [model.PlannedGarment], blocked: [model.Blocked] = []) {
+  expect plan_of(student) == model.Plan { student_id: student.id, garments, blocked }
+}
+
+fn on_yukata(garment_id: Int?, sewings: [model.Sewing]) -> model.PlannedGarment {
+  model.PlannedGarment { pattern_id: yukata, garment_id, sewings }
+}
+
+fn sewing(skill_id: Int, fabric_id: Int) -> model.Sewing {
+  model.Sewing { skill_id, fabric_id, is_resewing: false, risks_mark_id: none }
+}
+
+fn resewing(skill_id: Int, fabric_id: Int, risks_mark_id: Int? = none) -> model.Sewing {
+  model.Sewing { skill_id, fabric_id, is_resewing: true, risks_mark_id }
+}
+
+// A school with just a yukata and a hitoe, which both have a collar and a sleeve.
+data Workroom { teacher: TestClient, sleeve: Int, wool: Int, silk: Int }
+
+fn add_yearly_skill(name: Str) -> Int {
+  admin().post("/skills", skill_body(name, days: 365)).int_at("id")
+}
+
+fn add_workroom() -> Workroom {
+  skills = ["collar", "sleeve"].map(add_yearly_skill)
+  fabrics = ["cotton", "wool", "silk"].map(add_fabric)
+  expect skills[0] == collar and fabrics[0] == cotton
+  expect add_pattern(10, "yukata", skills, requires: []) == yukata
+  expect add_pattern(20, "hitoe", skills, requires: skills) == hitoe
+  teacher = add_person("sato", "teacher").client
+  Workroom { teacher, sleeve: skills[1], wool: fabrics[1], silk: fabrics[2] }
+}
+
+data Yukata { id: Int, collar_mark: Int, sleeve_mark: Int }
+
+// Begins a yukata, and marks both of its parts.
+fn Workroom.sew(
+  self,
+  student: Person,
+  fabric_id: Int,
+  sleeve_fabric: Int? = none,
+  sleeve_score: Int = 85,
+  sewn_at: Moment? = none,
+) -> Yukata {
+  id = begin(@teacher, student).int_at("id")
+  work = Work { fabric_id, score: 85, sewn_at }
+  on_sleeve = Work {
+    ..work,
+    skill_id: @sleeve,
+    fabric_id: sleeve_fabric else fabric_id,
+    score: sleeve_score,
+  }
+
+  collar_mark = mark(@teacher, id, work).int_at("id")
+  Yukata { id, collar_mark, sleeve_mark: mark(@teacher, id, on_sleeve).int_at("id") }
+}
+
+fn Workroom.pass_part(self, garment_id: Int, skill_id: Int, fabric_id: Int) {
+  expect mark(@teacher, garment_id, Work { skill_id, fabric_id, score: 85 }).status() == 201
+}
+
+// Failed parts are resewn, unless a garment has that part still to sew.
+fn Workroom.plan_for_ben(self, ben: Person) {
+  (first, second) = (@sew(ben, cotton, sleeve_score: 50).id, @sew(ben, @wool, sleeve_score: 50).id)
+  in_wool = on_yukata(second, [resewing(@sleeve, @wool)])
+  expect_plan(ben, [on_yukata(first, [resewing(@sleeve, cotton)]), in_wool])
+
+  third = begin(@teacher, ben).int_at("id")
+  @pass_part(third, collar, @silk)
+  expect_plan(ben, [in_wool, on_yukata(third, [sewing(@sleeve, @silk)])])
+
+  @pass_part(second, @sleeve, @wool)
+  @pass_part(third, @sleeve, @silk)
+  expect progress_of(ben).is_ready and progress_of(ben).next_pattern?.id == hitoe
+  expect_plan(ben, [])
+}
+
+// A second fabric risks a mark that counts, unless a garment has no marks yet.
+fn Workroom.plan_for_aiko(self, aiko: Person) {
+  _ = @sew(aiko, cotton)
+  Yukata { id, collar_mark, sleeve_mark } = @sew(aiko, cotton)
+  risky = [resewing(collar, @wool, collar_mark), resewing(@sleeve, @wool, sleeve_mark)]
+  expect_plan(aiko, [on_yukata(id, risky)])
+
+  third = begin(@teacher, aiko).int_at("id")
+  expect_plan(aiko, [on_yukata(third, [sewing(collar, @wool), sewing(@sleeve, @wool)])])
+}
+
+// A part whose mark was withdrawn is sewn as if for the first time.
+fn Workroom.plan_for_chie(self, chie: Person) {
+  first = @sew(chie, cotton)
+  new = on_yukata(none, [sewing(collar, @wool), sewing(@sleeve, @wool)])
+  expect_plan(chie, [new])
+
+  expect @teacher.post("/marks/{first.sleeve_mark}/withdraw", "").status() == 204
+  expect_plan(chie, [on_yukata(first.id, [sewing(@sleeve, cotton)]), new])
+}
+
+// Evidence that will have lapsed is sewn again.
+fn Workroom.plan_for_emi(self, emi: Person) {
+  Yukata { id, collar_mark, sleeve_mark } = @sew(emi, cotton, sewn_at: Clock.now() - day * 350)
+  _ = @sew(emi, @wool)
+  expect_plan(emi, [])
+  expect plan_of(emi, "?days=14") == plan_of(emi)
+
+  risky = [resewing(collar, cotton, collar_mark), resewing(@sleeve, cotton, sleeve_mark)]
+  expect plan_of(emi, "?days=16") == model.Plan { ..plan_of(emi), garments: [on_yukata(id, risky)] }
+  expect progress_of(emi).is_ready
+  expect emi.client.get("/students/{emi.id}/plan?days=365").status() == 200
+  for days in ["366", "-1", "soon", "1.5", "", "99999999999999999999"] {
+    expect emi.client.get("/students/{emi.id}/plan?days={days}").status() == 400
+  }
+}
+
+test "each student is told what to sew, or why a skill can't be planned" {
+  with_server(() => {
+    room = add_workroom()
+    [ben, aiko, chie, dai, emi] =
+      arrays.map(["ben", "aiko", "chie", "dai", "emi"], name => add_person(name, "student"))
+    room.plan_for_ben(ben)
+    room.plan_for_aiko(aiko)
+    room.plan_for_chie(chie)
+
+    // One fabric does for both of Dai's parts.
+    _ = room.sew(dai, cotton, sleeve_fabric: room.wool)
+    in_silk = on_yukata(none, [sewing(collar, room.silk), sewing(room.sleeve, room.silk)])
+    expect_plan(dai, [in_silk])
+
+    room.plan_for_emi(emi)
+
+    // Only an optional pattern has a lining, and Dai may not begin it yet.
+    linings = add_yearly_skill("lining")
+    _ = add_pattern(5, "hadajuban", [collar], requires: [])
+    nagajuban = add_pattern(7, "nagajuban", [linings], requires: [collar])
+    lined = pattern_body(20, "hitoe", [collar, room.sleeve], [collar, room.sleeve, linings])
+    expect admin().put("/patterns/{hitoe}", lined).status() == 204
+    expect_plan(ben, [cotton, room.wool].map(fabric_id => {
+      model.PlannedGarment {
+        ..on_yukata(none, [sewing(linings, fabric_id)]),
+        pattern_id: nagajuban,
+      }
+    }))
+
+    expect_plan(dai, [in_silk], [model.Blocked { skill_id: linings, reason: "no_pattern" }])
+
+    raised = skill_body("lining", fabrics: 4, days: 365)
+    expect admin().put("/skills/{linings}", raised).status() == 204
+    too_few = [model.Blocked { skill_id: linings, reason: "too_few_fabrics" }]
+    expect_plan(ben, [], too_few)
+    expect_plan(dai, [in_silk], too_few)
+
+    path = "/students/{ben.id}/plan"
+    expect room.teacher.get(path).body == ben.client.get(path).body
+    (hers, nobodys) =
+      (ben.client.get("/students/{aiko.id}/plan"), ben.client.get("/students/99/plan"))
+    expect hers.status() == 404 and nobodys.status() == 404 and hers.body == nobodys.body
+    expect anonymous().get(path).status() == 401
+  })
+}
+
+test "a plan leaves out the id of a new garment, and of a mark that isn't at risk" {
+  with_school((sato, aiko) => {
+    _ = pass(sato, aiko, cotton, [collar, hem])
+    expect aiko.client.get("/students/{aiko.id}/plan").body
+      == `{"student_id":3,"garments":[{"pattern_id":1,"sewings":[`
+        + `{"skill_id":1,"fabric_id":2,"is_resewing":false},`
+        + `{"skill_id":2,"fabric_id":2,"is_resewing":false}]}],"blocked":[]}`
+    expect sato.get("/students/{sato.get("/me").int_at("id")}/plan").status() == 404
+  })
+}
+
 // ## Calls at the same time
 // A test that calls `simulate` runs many times, with the calls in another order.
 
@@ -980,6 +1159,8 @@ test "no reply to a student depends on another student's work" {
 
     worlds.also_get([
       "/students/{aiko.id}/progress",
+      "/students/{aiko.id}/plan",
+      "/students/{ben.id}/plan?days=100",
       "/garments/{id}/marks",
       "/garments/{id + 1}/marks",
       "/garments?student_id={aiko.id}&limit=1",
@@ -1302,6 +1483,7 @@ fn set_up_student(name: Str) -> Customer {
   haori = pattern_body(40 + student.id, "haori", [collar, lining], requires: [collar, hem])
   _ = admin().put("/patterns/{admin().post("/patterns", haori).int_at("id")}", haori)
   _ = student.client.get("/students/{student.id}/progress")
+  _ = student.client.get("/students/{student.id}/plan?days=100")
   _ = student.client.get("/garments?student_id={student.id}")
   spare = add_person("former teacher of {name}", "teacher")
   Customer {

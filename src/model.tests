@@ -258,3 +258,10 @@ pub fn School.expect_groups(self, groups: [Group], present: [Student], size: Int
     expect alike.size == alike.sum(other => other.students.size).ceil_div(size)
   }
 }
+
+// ## Plans
+
+pub data Plan is Json { student_id: Int, garments: List<PlannedGarment>, blocked: List<Blocked> }
+pub data PlannedGarment is Json { pattern_id: Int, garment_id: Int?, sewings: List<Sewing> }
+pub data Sewing is Json { skill_id: Int, fabric_id: Int, is_resewing: Bool, risks_mark_id: Int? }
+pub data Blocked is Json { skill_id: Int, reason: Text }

@@ -1,0 +1,32 @@
+// Tells a student what to sew, from their work as it is now. The plan isn't saved.
+import error
+import server/db { Tx }
+import server/http { MaybeStaff }
+import server/verbs { Verbs }
+import ./access { Student, VisibleWork }
+import ./planning { BegunGarment, DaysAhead, Plan, Supplies }
+import ./api
+import ./standings
+
+pub fn add_routes(edit router: http.Router<Text>) {
+  router.with(api.long_read, group => group.query("GET /students/:id/plan", show_plan))
+}
+
+data Wanted is http.Query { days: DaysAhead = 0 }
+
+fn show_plan(user: MaybeStaff<Text>, edit tx: Tx, id: Int, wanted: Wanted) -> Plan {
+  student = error.found(tx.find<Student>(access.students(access.visible_accounts(user)), id))
+  work = access.visible_work(user)
+  syllabus = standings.load_syllabus(edit tx)
+  history = standings.load_history(edit tx, work, student)
+  planning.plan(history, load_supplies(edit tx, work, student.id), syllabus, wanted.days)
+}
+
+fn load_supplies(edit tx: Tx, work: VisibleWork, student_id: Int) -> Supplies {
+  Supplies {
+    garments: tx.all<BegunGarment>(
+      "select id, pattern_id from {work.garments} where student_id = {student_id} order by id"
+    ),
+    fabrics: tx.all<Int>("select id from {access.fabrics()} order by id"),
+  }
+}
