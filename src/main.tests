@@ -1223,7 +1223,7 @@ fn begin_term(seed: Int) -> Term {
   students = List.filled_by(names.size, at => model.Student { id: people[at].id, name: names[at] })
   today = Clock.now().round_down(1s) - 1s
   Term {
-    school: model.School { now: today, skills, patterns, students },
+    school: model.School { now: today, skills, patterns, students, fabrics: [1, 2, 3] },
     teacher: add_person("sato", "teacher").client,
     people,
     rng: random.new(u64(seed)),
@@ -1455,6 +1455,119 @@ test "through a term of random work, the server agrees with the model" {
       "not_next", "skills_missing", "advanced", "finished", "company",
       "optional begun", "optional refused",
       "withdrawal", "skill", "pass score", "pattern", "time",
+    ] {
+      expect term.seen.has(event)
+    }
+  })
+}
+
+// ## A term of plans
+
+fn Term.compare_plan(edit self, student: model.Student, days: Int) -> model.Plan {
+  @school.now = Clock.now()
+  plan = plan_of(@person(student), "?days={days}")
+  @school.expect_plan(plan, student, days)
+
+  @seen.extend(plan.blocked.map(one => copy one.reason))
+  for garment in plan.garments {
+    if not @school.has_begun(student, garment.pattern_id) { @seen.add("optional") }
+    if garment.garment_id is none { @seen.add("new") }
+    if garment.sewings.any(one => one.risks_mark_id is not none) { @seen.add("risk") }
+  }
+
+  plan
+}
+
+// They begin the new garments today, and pass every sewing on the day that they planned for.
+fn Term.follow(edit self, student: model.Student, plan: model.Plan, days: Int) {
+  var garments = List<model.Garment>()
+  for planned in plan.garments {
+    id = planned.garment_id else begin(@teacher, @person(student), planned.pattern_id).int_at("id")
+    garments.push(model.Garment { id, student_id: student.id, pattern_id: planned.pattern_id })
+    @school.garments.push_unique(garments[garments.size - 1])
+  }
+
+  move_clock(day * days)
+  @today += day * days
+  for at, garment in garments {
+    for model.Sewing { skill_id, fabric_id, .. } in plan.garments[at].sewings {
+      // No sewing so far has mastered this skill, so this one can't be spared.
+      expect progress_of(@person(student)).weaknesses.has(skill_id)
+      work = Work { skill_id, fabric_id, sewn_at: @today }
+      id = mark(@teacher, garment.id, work).int_at("id")
+      @school.marks.push(model.Mark {
+        id,
+        garment,
+        skill_id,
+        fabric_id,
+        score: work.score,
+        is_aided: false,
+        sewn_at: @today,
+      })
+    }
+  }
+
+  expect progress_of(@person(student)).weaknesses == plan.blocked.map(one => one.skill_id)
+  if not plan.garments.is_empty() {
+    @seen.add(if days > 0 { "followed later" } else { "followed" })
+  }
+}
+
+// Asks for as many fabrics as the school has, or for one more.
+fn Term.ask_for_fabrics(edit self) {
+  edit skill = @school.skills[@rng.below(@school.skills.size)]
+  skill.fabrics_needed = @school.fabrics.size + @rng.below(2)
+  expect admin().put("/skills/{skill.id}", body_of_skill(skill)).status() == 204
+}
+
+// Adds a skill that the student needs next, and that only a pattern below their furthest step has.
+// The pattern requires one of the first three skills, if an earlier one teaches that.
+fn Term.add_skill_behind(edit self, student: model.Student) {
+  begun = @school.patterns.filter(one => @school.has_begun(student, one.id))
+  furthest = begun.map(one => one.step).max() else return
+  id = @school.skills.size + 1
+  @school.skills.push(model.Skill { ..pick(edit @rng, @school.skills), id, name: "skill {id}" })
+  expect admin().post("/skills", body_of_skill(@school.skills[id - 1])).int_at("id") == id
+
+  behind = model_pattern(unsaved, step: furthest - 1, [(hem, 70), (id, 70)], requires: [])
+  @save_pattern(model.Pattern { ..behind, requires: [1 + @rng.below(3)] })
+  @save_pattern(behind)
+  next = @school.next_pattern(student) else return
+  @save_pattern(model.Pattern { ..next, requires: next.requires + [id] })
+}
+
+test "through a term, each plan is the model's, and following one leaves only its blocked skills" {
+  set_time_limit(120s)
+  seed = each(1..=3)
+  with_server(() => {
+    var term = begin_term(seed)
+    for step in 0..500 {
+      // The model tries every way to sew, so a student with many garments makes way for another.
+      at = term.rng.below(term.school.students.size)
+      if term.school.garments.count(one => one.student_id == term.school.students[at].id) > 7 {
+        term.school.students.remove(at)
+        term.enroll("student {step}")
+      }
+
+      student = term.school.students[at]
+      if step % 100 == 99 { term.add_skill_behind(student) }
+      match term.rng.below(32) {
+        0..=9 => term.begin_garment(student)
+        10..=18 => term.sew_again(student)
+        19..=20 => term.withdraw(student)
+        21..=23 => term.change_skill()
+        24 => term.ask_for_fabrics()
+        25..=30 => term.change_pattern()
+        else => term.pass_days()
+      }
+
+      days = pick(edit term.rng, [0, 0, 0, 1, 9, 30, 365])
+      plan = term.compare_plan(student, days)
+      if days < 30 and term.rng.below(10) == 0 { term.follow(student, plan, days) }
+    }
+
+    for event in [
+      "too_few_fabrics", "no_pattern", "new", "optional", "risk", "followed", "followed later",
     ] {
       expect term.seen.has(event)
     }

@@ -35,6 +35,7 @@ pub data School {
   skills: List<Skill>,
   patterns: List<Pattern>,
   students: List<Student>,
+  fabrics: List<Int>,
   garments: List<Garment> = [],
   marks: List<Mark> = [],
 }
@@ -66,10 +67,14 @@ fn School.verdict(self, student: Student, skill: Skill, mark: Mark) -> Text {
   if latest?.id == mark.id { "counts" } else { "resewn" }
 }
 
+fn School.counted(self, student: Student, skill: Skill) -> List<Mark> {
+  @marks_of(student, skill).filter(mark => @verdict(student, skill, mark) == "counts")
+}
+
 pub data Cell is Json { skill_id: Int, garments: Int, fabrics: Int, is_mastered: Bool }
 
 fn School.cell(self, student: Student, skill: Skill) -> Cell {
-  counted = @marks_of(student, skill).filter(mark => @verdict(student, skill, mark) == "counts")
+  counted = @counted(student, skill)
   garments = Set.of(counted.map(mark => mark.garment.id)).size
   fabrics = Set.of(counted.map(mark => mark.fabric_id)).size
   is_mastered = garments >= skill.garments_needed and fabrics >= skill.fabrics_needed
@@ -265,3 +270,140 @@ pub data Plan is Json { student_id: Int, garments: List<PlannedGarment>, blocked
 pub data PlannedGarment is Json { pattern_id: Int, garment_id: Int?, sewings: List<Sewing> }
 pub data Sewing is Json { skill_id: Int, fabric_id: Int, is_resewing: Bool, risks_mark_id: Int? }
 pub data Blocked is Json { skill_id: Int, reason: Text }
+
+// A planned garment gets an id above this, so it's newer than any that's begun.
+const last_begun_id = 1_000_000
+
+// One sewing of a skill. A way to sew the skill is a list of these.
+data Sewn { garment: Garment, fabric_id: Int }
+
+fn School.garments_with(self, student: Student, skill: Skill) -> List<Garment> {
+  @garments.filter(one => one.student_id == student.id and @pattern(one.pattern_id).exercises(skill.id))
+}
+
+fn School.is_short(self, student: Student, skill: Skill) -> Bool {
+  counted = @counted(student, skill)
+  garments_left(@cell(student, skill), skill)
+    > @garments_with(student, skill).count(one => not counted.any(mark => mark.garment == one))
+}
+
+fn School.marks_on(self, garment: Garment) -> List<Mark> {
+  @marks
+    .filter(mark => mark.garment == garment and not mark.is_withdrawn)
+    .sorted_by(mark => (mark.sewn_at, mark.id))
+}
+
+fn School.is_resewing(self, garment: Garment, skill: Skill) -> Bool {
+  @marks_on(garment).any(mark => mark.skill_id == skill.id)
+}
+
+fn School.is_change(self, sewn: Sewn, skill: Skill) -> Bool {
+  marks = @marks_on(sewn.garment)
+  own = marks.last_where(mark => mark.skill_id == skill.id) else marks.first() else return false
+  own.fabric_id != sewn.fabric_id
+}
+
+fn masters(way: [Sewn], counted: [Mark], skill: Skill) -> Bool {
+  kept = counted.filter(mark => not way.any(sewn => sewn.garment == mark.garment))
+  fabrics = kept.map(mark => mark.fabric_id) + way.map(sewn => sewn.fabric_id)
+  fabrics.size >= skill.garments_needed and Set.of(fabrics).size >= skill.fabrics_needed
+}
+
+// Returns every way to sew this many of the garments, newest first.
+fn School.ways(self, garments: [Garment], count: Int) -> List<List<Sewn>> {
+  if count == 0 { return [[]] }
+  garment = garments.last() else return []
+  older = garments[..garments.size - 1]
+  @ways(older, count) + @ways(older, count - 1).flat_map(rest => {
+    @fabrics.map(fabric_id => [Sewn { garment, fabric_id }] + rest)
+  })
+}
+
+fn School.best_way(self, student: Student, skill: Skill) -> List<Sewn> {
+  (garments, counted) = (@garments_with(student, skill), @counted(student, skill))
+  for count in 1..=garments.size {
+    best = @ways(garments, count).filter(way => masters(way, counted, skill)).min_by(way => {
+      changes = way.count(sewn => @is_change(sewn, skill))
+      (changes, way.count(sewn => @is_resewing(sewn.garment, skill)), way.map(sewn => -sewn.garment.id))
+    })
+
+    if best is some(way) { return way }
+  }
+
+  panic("a weakness that isn't short or blocked can be mastered")
+}
+
+// Some ties between fabrics may go either way, so this judges the server's plan. It works out all
+// but the fabrics for itself.
+pub fn School.expect_plan(self, plan: Plan, student: Student, days: Int) {
+  var later = School { ..self, now: @now + 24h * days }
+  allowed = @patterns.filter(one => {
+    @has_begun(student, one.id) or @is_past(student, one) and @refusal(student, one.id) is none
+  })
+
+  var blocked = List<Blocked>(), planned = List<Skill>()
+  for skill in @skills.filter(one => later.weaknesses(student).has(one.id)) {
+    if @fabrics.size < skill.fabrics_needed {
+      blocked.push(Blocked { skill_id: skill.id, reason: "too_few_fabrics" })
+    } else if later.is_short(student, skill) and not allowed.any(one => one.exercises(skill.id)) {
+      blocked.push(Blocked { skill_id: skill.id, reason: "no_pattern" })
+    } else {
+      planned.push(skill)
+    }
+  }
+
+  expect plan.student_id == student.id and plan.blocked == blocked
+  loop {
+    short = planned.filter(skill => later.is_short(student, skill))
+    if short.is_empty() { break }
+    best = allowed.max_by(one => (short.count(skill => one.exercises(skill.id)), one.step))
+    pattern_id = best?.id else panic("a short weakness with no pattern is blocked")
+    id = last_begun_id + 1 + later.garments.size
+    later.garments.push(Garment { id, student_id: student.id, pattern_id })
+  }
+
+  best_ways = Map.of(planned, skill => (skill.id, later.best_way(student, skill)))
+  listed = later.garments.filter(one => best_ways.any((_, way) => way.any(sewn => sewn.garment == one)))
+  expect plan.garments.map(one => (one.pattern_id, one.garment_id))
+    == listed.map(one => (one.pattern_id, if one.id > last_begun_id { none } else { some(one.id) }))
+
+  for at, garment in listed {
+    skills = planned.filter(skill => best_ways[skill.id].any(sewn => sewn.garment == garment))
+    expect plan.garments[at].sewings.map(one => (one.skill_id, one.is_resewing, one.risks_mark_id))
+      == skills.map(skill => {
+        risked = @counted(student, skill).first_where(mark => mark.garment == garment)
+        (skill.id, @is_resewing(garment, skill), risked?.id)
+      })
+  }
+
+  later.expect_fabrics(plan, student, listed, best_ways)
+}
+
+// `listed` has the plan's garments.
+fn School.expect_fabrics(
+  self,
+  plan: Plan,
+  student: Student,
+  listed: [Garment],
+  best_ways: Map<Int, List<Sewn>>,
+) {
+  for at, garment in listed {
+    sewings = plan.garments[at].sewings
+
+    // The fabrics that each sewing could have, given the rest of the plan.
+    good = sewings.map(sewing => @fabrics.filter(fabric_id => {
+      skill = @skills.first_where(one => one.id == sewing.skill_id) else panic("it was expected")
+      way = List.filled_by(listed.size, other => other).filter_map(other => {
+        given = try plan.garments[other].sewings.first_where(one => one.skill_id == skill.id)
+        Sewn { garment: listed[other], fabric_id: if other == at { fabric_id } else { given.fabric_id } }
+      })
+
+      masters(way, @counted(student, skill), skill)
+        and way.count(sewn => @is_change(sewn, skill))
+          == best_ways[skill.id].count(sewn => @is_change(sewn, skill))
+    }))
+
+    shared = @fabrics.filter(id => @marks_on(garment).is_empty() and good.all(ids => ids.has(id)))
+    expect sewings.map(sewing => some(sewing.fabric_id)) == good.map(ids => shared.min() else ids.min())
+  }
+}
