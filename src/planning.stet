@@ -26,9 +26,10 @@ pub data BegunGarment is Row { id: Int, pattern_id: Int }
 pub data Supplies { garments: List<BegunGarment>, fabrics: List<Int> }
 
 pub fn plan(history: History, supplies: Supplies, today: Syllabus, days: DaysAhead) -> Plan {
+  planned_for = Syllabus { ..today, now: today.now + 24h * days }
   stages = history.standing(today).practice_stages(today.course)
   practicable = Set.of(stages.flat_map(stage => copy stage.exercises))
-  var weaknesses = weaknesses_of(history, Syllabus { ..today, now: today.now + 24h * days })
+  var weaknesses = weaknesses_of(history, planned_for)
   var blocked = List<Blocked>()
   for skill_id, weakness in weaknesses {
     if weakness.standard.fabrics_needed > supplies.fabrics.size {
@@ -48,7 +49,56 @@ pub fn plan(history: History, supplies: Supplies, today: Syllabus, days: DaysAhe
   picks =
     picking.pick_fabrics(bench.weaknesses.values().map(one => one.practice()), supplies.fabrics)
   garments = with_sewings(bench.garments, picks, counting_marks(history, today))
-  Plan { student_id: history.student.id, garments, blocked }
+  made = Plan { student_id: history.student.id, garments, blocked }
+  if not made.clears_the_way(history, planned_for) { panic("the plan has a mistake") }
+  made
+}
+
+// ## Checking a plan
+
+// Whether passing every sewing would leave just the blocked skills, and none could be spared.
+fn Plan.clears_the_way(self, history: History, planned_for: Syllabus) -> Bool {
+  left = @followed(history, planned_for.now).standing(planned_for).weaknesses(planned_for.course)
+  if left != @blocked.map(one => one.skill_id) { return false }
+
+  var sewings = Map<Int, Int>()
+  for garment in @garments {
+    for sewing in garment.sewings { sewings.increment(sewing.skill_id) }
+  }
+
+  // A sewing adds one garment and one fabric at most, so no fewer than these would do.
+  before = history.standing(planned_for)
+  to_master = Set.of(before.weaknesses(planned_for.course)).difference(Set.of(left))
+  for at, skill in planned_for.skills {
+    (cell, standard) = (before.cells[at], standings.standard_of(skill))
+    fewest = max(cell.more_garments(standard), cell.more_fabrics(standard))
+    if (sewings.get(skill.id) else 0) != if to_master.has(skill.id) { fewest } else { 0 } {
+      return false
+    }
+  }
+
+  true
+}
+
+// Returns their history once they've begun each garment, and passed each sewing unaided by `day`.
+fn Plan.followed(self, take history: History, day: Moment) -> History {
+  // Another server's clock may have dated a mark a little ahead of this one's.
+  sewn_at = max(day, history.attempts.map(mark => mark.sewn_at).max() else day)
+  for at, garment in @garments {
+    history.begun.push_unique(garment.pattern_id)
+    history.attempts.append(garment.sewings.map(sewing => Attempt {
+      mark_id: Int.max_value(),
+      garment_id: garment.garment_id else (-1 - at),  // no saved garment has such an id
+      skill_id: sewing.skill_id,
+      fabric_id: sewing.fabric_id,
+      score: 100,
+      pass_score: 100,
+      help: :unaided,
+      sewn_at,
+    }))
+  }
+
+  history
 }
 
 // ## Weaknesses

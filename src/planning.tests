@@ -106,3 +106,25 @@ test "an optional pattern that's open today is planned, though it won't be open 
 test "a student who has begun nothing is ready for the first pattern, so has nothing to sew" {
   expect plan_for([], []) == Plan { student_id: 1, garments: [], blocked: [] }
 }
+
+test "a mark that's dated a little ahead of the clock can still be resewn" {
+  failed = Attempt { ..passed(1, collar, cotton), score: 0, sewn_at: now + 1s }
+  expect plan_for([yukata], [failed]).fabrics() == [[cotton, cotton], [wool, wool]]
+}
+
+test "the check refuses a plan that leaves a weakness, has a spare sewing or blocks the wrong skill" {
+  history = History { student: Student { id: 1, name: "aiko" }, begun: [yukata] }
+  good = plan_for([yukata], [])
+  expect good.clears_the_way(history, syllabus())
+
+  (first, second) = (good.garments[0], good.garments[1])
+  for wrong in [
+    Plan { ..good, garments: [first] },
+    Plan { ..good, garments: [first, PlannedGarment { ..second, sewings: first.sewings }] },
+    Plan { ..good, garments: [first, PlannedGarment { ..second, garment_id: first.garment_id }] },
+    Plan { ..good, garments: [first, second, second] },
+    Plan { ..good, blocked: [Blocked { skill_id: collar, reason: :no_pattern }] },
+  ] {
+    expect not wrong.clears_the_way(history, syllabus())
+  }
+}
