@@ -1,6 +1,7 @@
 // Plans what a student should sew to master their weaknesses.
 import json { Json }
 import sql { Row }
+import ./access { Skill }
 import ./choosing { Part }
 import ./mastery { Attempt, Cell, Standard }
 import ./picking { Pick, Practice }
@@ -26,29 +27,44 @@ pub data BegunGarment is Row { id: Int, pattern_id: Int }
 pub data Supplies { garments: List<BegunGarment>, fabrics: List<Int> }
 
 pub fn plan(history: History, supplies: Supplies, today: Syllabus, days: DaysAhead) -> Plan {
-  planned_for = Syllabus { ..today, now: today.now + 24h * days }
-  stages = history.standing(today).practice_stages(today.course)
-  practicable = Set.of(stages.flat_map(stage => copy stage.exercises))
-  var weaknesses = weaknesses_of(history, planned_for)
-  var blocked = List<Blocked>()
-  for skill_id, weakness in weaknesses {
-    if weakness.standard.fabrics_needed > supplies.fabrics.size {
-      blocked.push(Blocked { skill_id, reason: :too_few_fabrics })
-    } else if not practicable.has(skill_id) {
-      // They've begun no garment with its part either, so it's short.
-      blocked.push(Blocked { skill_id, reason: :no_pattern })
+  claim result.student_id == history.student.id
+  claim result.clears_the_way(history, Syllabus { ..today, now: today.now + 24h * days })
+
+  // No new garment would be refused today, or would move them on.
+  spec standing = history.standing(today)
+  claim every garment in result.garments {
+    if garment.garment_id is none and readiness.has_own_ids(today.course) {
+      standing.refusal(today.course, garment.pattern_id) is none
+        and standing.next_stage(today.course)?.pattern_id != garment.pattern_id
     }
   }
 
-  for one in blocked { weaknesses.swap_remove(one.skill_id) }
+  // Nothing is given up on without cause.
+  claim every one in result.blocked {
+    any skill in today.skills {
+      is_true_of(one, skill, supplies.fabrics, standing.practice_stages(today.course))
+    }
+  }
+
+  planned_for = Syllabus { ..today, now: today.now + 24h * days }
+  stages = history.standing(today).practice_stages(today.course)
+  weak = history.standing(planned_for).weaknesses(today.course)
+  skills = today.skills.filter(skill => weak.has(skill.id))
+  blocked = blocked_among(skills, supplies.fabrics, stages)
+  weaknesses = skills
+    .filter(skill => not blocked.any(one => one.skill_id == skill.id))
+    .map(skill => Weakness(standings.standard_of(skill), history.attempts, planned_for.now))
 
   var bench = Bench.new(weaknesses, history.attempts, stages)
-  for garment in supplies.garments { bench.add(garment.pattern_id, garment.id) }
-  for pattern_id in new_garments(bench.shortages(), stages) { bench.add(pattern_id, none) }
+  begun =
+    supplies.garments.map(one => PlannedGarment { pattern_id: one.pattern_id, garment_id: one.id })
+  for garment in begun { bench.add(garment) }
+  new = new_garments(bench.shortages(), stages)
+    .map(pattern_id => PlannedGarment { pattern_id, garment_id: none })
+  for garment in new { bench.add(garment) }
 
-  picks =
-    picking.pick_fabrics(bench.weaknesses.values().map(one => one.practice()), supplies.fabrics)
-  garments = with_sewings(bench.garments, picks, counting_marks(history, today))
+  picks = picking.pick_fabrics(bench.weaknesses.map((_, one) => one.practice()), supplies.fabrics)
+  garments = with_sewings(begun + new, picks, counting_marks(history, today))
   made = Plan { student_id: history.student.id, garments, blocked }
   if not made.clears_the_way(history, planned_for) { panic("the plan has a mistake") }
   made
@@ -103,6 +119,30 @@ fn Plan.followed(self, take history: History, day: Moment) -> History {
 
 // ## Weaknesses
 
+spec fn is_true_of(blocked: Blocked, skill: Skill, fabrics: [Int], stages: [Stage]) -> Bool {
+  blocked.skill_id == skill.id and match blocked.reason {
+    :too_few_fabrics => fabrics.size < skill.fabrics_needed
+    :no_pattern => fabrics.size >= skill.fabrics_needed
+      and every stage in stages { not stage.exercises.has(skill.id) }
+  }
+}
+
+// Each begun garment is of one of `stages`, so a weakness that none of them exercises is short.
+fn blocked_among(weaknesses: [Skill], fabrics: [Int], stages: [Stage]) -> List<Blocked> {
+  claim every one in result {
+    any skill in weaknesses { is_true_of(one, skill, fabrics, stages) }
+  }
+
+  exercised = Set.of(stages.flat_map(stage => copy stage.exercises))
+  weaknesses.filter_map(skill => if fabrics.size < skill.fabrics_needed {
+    Blocked { skill_id: skill.id, reason: :too_few_fabrics }
+  } else if not exercised.has(skill.id) {
+    Blocked { skill_id: skill.id, reason: :no_pattern }
+  } else {
+    none
+  })
+}
+
 // A weakness as of the day that's planned for, with its part on each garment that has one.
 type Weakness {
   standard: Standard,
@@ -111,20 +151,10 @@ type Weakness {
   parts: List<Part> = [],
 }
 
-// Returns them by skill id, in order.
-fn weaknesses_of(history: History, syllabus: Syllabus) -> Map<Int, Weakness> {
-  standing = history.standing(syllabus)
-  weak = Set.of(standing.weaknesses(syllabus.course))
-  var weaknesses = Map<Int, Weakness>()
-  for at, skill in syllabus.skills {
-    if not weak.has(skill.id) { continue }
-    standard = standings.standard_of(skill)
-    pieces = mastery.evidence(history.attempts, standard, syllabus.now)
-    evidence = Map.of(pieces, piece => (piece.garment_id, piece.fabric_id))
-    weaknesses[skill.id] = Weakness { standard, cell: standing.cells[at], evidence }
-  }
-
-  weaknesses
+fn Weakness.new(standard: Standard, attempts: [Attempt], day: Moment) -> Weakness {
+  pieces = mastery.evidence(attempts, standard, day)
+  evidence = Map.of(pieces, piece => (piece.garment_id, piece.fabric_id))
+  Weakness { standard, cell: mastery.assess(attempts, standard, day), evidence }
 }
 
 // It's short while this is above 0.
@@ -139,35 +169,37 @@ fn Weakness.practice(self) -> Practice {
 
 // ## The garments to sew on
 
-// Those that are begun and those that are planned, oldest first, and the weaknesses to sew on them.
+// Gives each weakness its parts, as the garments are added, oldest first.
 type Bench {
   weaknesses: Map<Int, Weakness>,
   exercises: Map<Int, List<Int>>,  // the weaknesses that each pattern has parts for
   marks: Map<Int, List<Attempt>>,  // each garment's, earliest first
-  garments: List<PlannedGarment> = [],
+  garment_count: Size = 0,
 }
 
-fn Bench.new(take weaknesses: Map<Int, Weakness>, attempts: [Attempt], stages: [Stage]) -> Bench {
+fn Bench.new(planned: [Weakness], attempts: [Attempt], stages: [Stage]) -> Bench {
+  weaknesses = Map.of(planned, one => (one.standard.skill_id, copy one))
   exercises =
     Map.of(stages, stage => (stage.pattern_id, stage.exercises.filter(id => weaknesses.has(id))))
   marks = attempts.sorted_by(mark => (mark.sewn_at, mark.mark_id)).group_by(mark => mark.garment_id)
   Bench { weaknesses, exercises, marks }
 }
 
-fn Bench.add(edit self, pattern_id: Int, garment_id: Int?) {
+fn Bench.add(edit self, garment: PlannedGarment) {
+  PlannedGarment { pattern_id, garment_id, .. } = garment
   marks: [Attempt] = if garment_id is some(id) { @marks.get(id) else [] } else { [] }
   latest_fabrics = Map.of(marks, mark => (mark.skill_id, mark.fabric_id))
   for skill_id in @exercises[pattern_id] {
     edit weakness = @weaknesses[skill_id]
     weakness.parts.push(Part {
-      place: @garments.size,
+      place: @garment_count,
       is_marked: latest_fabrics.has(skill_id),
       own_fabric: latest_fabrics.get(skill_id) else marks.first()?.fabric_id,
       evidence_fabric: if garment_id is some(id) { weakness.evidence.get(id) } else { none },
     })
   }
 
-  @garments.push(PlannedGarment { pattern_id, garment_id })
+  @garment_count += 1
 }
 
 fn Bench.shortages(self) -> Map<Int, Int> {
@@ -178,6 +210,10 @@ fn Bench.shortages(self) -> Map<Int, Int> {
 // Returns the patterns' ids, in the order chosen. `shortages` says how many more garments each
 // short weakness needs, and one of `stages` has to have its part.
 fn new_garments(take shortages: Map<Int, Int>, stages: [Stage]) -> List<Int> {
+  claim every pattern_id in result {
+    any stage in stages { stage.pattern_id == pattern_id }
+  }
+
   var chosen = List<Int>()
   while not shortages.is_empty() {
     best = stages.max_by(stage => (stage.exercises.count(id => shortages.has(id)), stage.step))
@@ -214,6 +250,12 @@ fn with_sewings(
   picks: [Pick],
   counting: Map<(Int, Int), Int>,
 ) -> List<PlannedGarment> {
+  claim every garment in result {
+    any given in old garments {
+      given.pattern_id == garment.pattern_id and given.garment_id == garment.garment_id
+    }
+  }
+
   for Pick { skill_id, part, fabric_id } in picks.sorted_by(pick => pick.skill_id) {
     edit garment = garments[part.place]
     risks_mark_id = if garment.garment_id is some(id) { counting.get((id, skill_id)) } else { none }

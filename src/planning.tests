@@ -1,4 +1,4 @@
-import ./access { Skill, Student }
+import ./access { Student }
 
 const collar = 1
 const sleeve = 2

@@ -15,6 +15,18 @@ pub fn add_routes(edit router: http.Router<Text>) {
 data Wanted is http.Query { days: DaysAhead = 0 }
 
 fn show_plan(user: MaybeStaff<Text>, edit tx: Tx, id: Int, wanted: Wanted) -> Plan {
+  claim if succeeds {
+    any standings.load_syllabus returned syllabus {
+      any standings.load_history returned history {
+        any load_supplies(_, _, student_id) returned supplies {
+          Tx.find<Student> returned some(history.student)
+            and student_id == history.student.id
+            and result == planning.plan(history, supplies, syllabus, wanted.days)
+        }
+      }
+    }
+  }
+
   student = error.found(tx.find<Student>(access.students(access.visible_accounts(user)), id))
   work = access.visible_work(user)
   syllabus = standings.load_syllabus(edit tx)

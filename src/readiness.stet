@@ -12,7 +12,7 @@ pub data Stage is Row {
 }
 
 // The database's keys make these true of every course.
-spec fn has_own_ids(course: [Stage]) -> Bool { course.all_distinct(stage => stage.pattern_id) }
+pub spec fn has_own_ids(course: [Stage]) -> Bool { course.all_distinct(stage => stage.pattern_id) }
 spec fn has_own_steps(course: [Stage]) -> Bool { course.all_distinct(stage => stage.step) }
 
 // The patterns that one student has begun, and their row of the grid.
