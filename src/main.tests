@@ -1132,6 +1132,29 @@ test "nobody advances on the old standard and the new marks" {
   })
 }
 
+// She begins her next pattern while one or another of the plan's statements is held up.
+test "a plan is for the work as it stood at one moment" {
+  with_school((sato, aiko) => {
+    for fabric in [cotton, silk] { _ = pass(sato, aiko, fabric, [collar, hem]) }
+    path = "/students/{aiko.id}/plan?days=100"
+    before = sato.get(path).body
+    (during, _) = simulate(
+      only: [:slow],
+      () => tasks.all(
+        () => aiko.client.get(path),
+        () => {
+          wait(200ms)
+          begin(sato, aiko, hitoe)
+        },
+      ),
+    )
+
+    // The database ends any route's transaction once it has been held up for 3 s.
+    if during.status() == 503 { return }
+    expect during.body == before or during.body == sato.get(path).body
+  })
+}
+
 // ## Privacy
 
 // Ben has work of his own, so his pages have something to show. It's all saved before the secret,
