@@ -56,7 +56,7 @@ Send a token as `Authorization: Bearer …`. The roles are `student`, `teacher` 
 
 Adding something replies with its `id`. Lists and the grid come in pages of up to 100 `items`: pass `next` as `?after=` for more. An optional field with no value is left out. To retry a write safely, send it with an `Idempotency-Key` header.
 
-The grid and the lesson groups read every mark of 100 students at a time. That works at 6,000 marks a student, and by 9,000 it runs out of a request's memory, with 507.
+The grid and the lesson groups read every mark of 100 students at a time. That works at 6,000 marks a student, and by 9,000 it runs out of a request's memory, with 507. A plan goes through all of one student's marks for each skill. With 1,200 skills, that works at 60,000 marks, and by 180,000 it runs out of a request's CPU time, with 500.
 
 ## What's proved, and what's tested
 
@@ -71,13 +71,19 @@ Proved, for any rows that the database returns, as long as no two marks, student
 - A garment is only saved for a student who was cleared for its pattern, or has begun it before, going by their own work as it was read in the same transaction. That covers any route that's added later, within the limits below. `POST /garments` saves one at most, for the student and pattern that it looked up by the request's ids, and once it has read their work, it doesn't refuse a student who is cleared.
 - The grid and a student's progress show those same cells and weaknesses, and say `is_ready` exactly when the student is cleared for their next pattern. Each mark's verdict is true of it, and `counts_until`, `more_garments` and `more_fabrics` follow from the skill's numbers.
 - `more_garments` is the larger of `garments_needed` and `fabrics_needed`, less `garments`, and never below 0. No further work can master the skill on fewer.
+- A plan is made from the work that was read for its student, and for the `days` that were asked for. None of its new garments would be refused today, or is their next pattern.
+- A skill is only blocked with `too_few_fabrics` if the school lists fewer than it needs. It's only blocked with `no_pattern` if there are enough, and no pattern that the student may begin today, other than their next, has its part.
 - No lesson group is empty or over the size that was asked for, and everyone in it has its weakness. Of the students who were read, each one with a weakness is in exactly one, and nobody else is in any.
 
 Where the proofs stop:
 - They don't see what a SQL statement does, or how a reply becomes JSON. So reading the right rows, leaving out withdrawn marks and students who have left, and saving each value in its column are only tested.
-- They don't say that the right students are read. That the grid lists every current student, and that a progress page is for the student who was asked for, are only tested.
-- They don't say that a request gets an answer. That a valid one succeeds, and that grouping comes to an end, are only tested.
+- They don't say that the right students are read. That the grid lists every current student, and that a progress page or a plan is for the student who was asked for, are only tested.
+- They don't say that a request gets an answer. That a valid one succeeds, and that grouping and planning come to an end, are only tested.
 - The rule on saving a garment takes `writable_garments`, in src/access.stet, to be the only way to write that table. The compiler checks that only the functions that save and delete a garment call it. It doesn't check that the file offers no second way, or that the second function only deletes.
+
+Checked on every call for a plan, which gets 500 if it fails:
+- Passing each of its sewings unaided would leave just its blocked skills as weaknesses, on the day that it's for.
+- Each other weakness has the larger of its `more_garments` and `more_fabrics` in sewings, as of that day, and no other skill has any.
 
 Checked by the database, on every write:
 - A mark can't be rewritten or deleted, and a withdrawal can't be undone.
@@ -85,9 +91,11 @@ Checked by the database, on every write:
 
 Only tested:
 - The whole server, against the plain model in src/model.tests. Over three random terms, the grid, a student's progress and the lesson groups are compared after each step, while skills, pass scores, patterns and the date change.
+- The rest of a plan: that each sewing is on a part that its garment has and in a listed fabric, which garments and fabrics are chosen, their order, `is_resewing` and `risks_mark_id`. Over three more terms, plans are compared with the model, which tries every way to sew. Some are then followed on the server, where each sewing has to be needed and only the blocked skills may be left.
 - That passing on `more_garments` further garments, with any resewing in other fabrics, does master the skill, over generated histories.
 - Who may see and change what, on every route, and that a student's replies are the same with or without another student's garment, mark or withdrawal, and whatever its score. That leaves out how long a reply takes, and the gaps between ids (NOTES.md).
-- Marking, withdrawing, deleting and advancing while others act at the same time, a school of 250 students whose teachers mark at once, and twelve teachers who read the grid and the groups at once, for 100 students with 3,600 marks each.
+- Marking, withdrawing, deleting, advancing and planning while others act at the same time, a school of 250 students whose teachers mark at once, and twelve teachers who read the grid and the groups at once, for 100 students with 3,600 marks each.
 - A course of 1,000 patterns, whose 100 students have passed over every other one.
+- Plans where each skill needs 100 garments and 100 fabrics: for 1,200 skills on one pattern, for 1,000 patterns, and for a student with 18,000 marks.
 - That generated requests get no 500, and that a fabric can't be listed again under another case, width or spacing, or with invisible characters, even if it was saved by an earlier version.
 - That groups are even, and that no two students who are left alone share a weakness. Another grouping may sometimes leave fewer alone (NOTES.md).
