@@ -1,5 +1,4 @@
 // These tests run the real server beside an empty database, on a simulated network and clock.
-import arrays
 import json { Json }
 import keys { FakeKeys }
 import random
@@ -1005,8 +1004,8 @@ fn Workroom.plan_for_emi(self, emi: Person) {
 test "each student is told what to sew, or why a skill can't be planned" {
   with_server(() => {
     room = add_workroom()
-    [ben, aiko, chie, dai, emi] =
-      arrays.map(["ben", "aiko", "chie", "dai", "emi"], name => add_person(name, "student"))
+    people = ["ben", "aiko", "chie", "dai", "emi"].map(name => add_person(name, "student"))
+    [ben, aiko, chie, dai, emi] = people else panic("there are five")
     room.plan_for_ben(ben)
     room.plan_for_aiko(aiko)
     room.plan_for_chie(chie)

@@ -278,7 +278,9 @@ const last_begun_id = 1_000_000
 data Sewn { garment: Garment, fabric_id: Int }
 
 fn School.garments_with(self, student: Student, skill: Skill) -> List<Garment> {
-  @garments.filter(one => one.student_id == student.id and @pattern(one.pattern_id).exercises(skill.id))
+  @garments.filter(
+    one => one.student_id == student.id and @pattern(one.pattern_id).exercises(skill.id)
+  )
 }
 
 fn School.is_short(self, student: Student, skill: Skill) -> Bool {
@@ -324,7 +326,11 @@ fn School.best_way(self, student: Student, skill: Skill) -> List<Sewn> {
   for count in 1..=garments.size {
     best = @ways(garments, count).filter(way => masters(way, counted, skill)).min_by(way => {
       changes = way.count(sewn => @is_change(sewn, skill))
-      (changes, way.count(sewn => @is_resewing(sewn.garment, skill)), way.map(sewn => -sewn.garment.id))
+      (
+        changes,
+        way.count(sewn => @is_resewing(sewn.garment, skill)),
+        way.map(sewn => -sewn.garment.id),
+      )
     })
 
     if best is some(way) { return way }
@@ -363,7 +369,8 @@ pub fn School.expect_plan(self, plan: Plan, student: Student, days: Int) {
   }
 
   best_ways = Map.of(planned, skill => (skill.id, later.best_way(student, skill)))
-  listed = later.garments.filter(one => best_ways.any((_, way) => way.any(sewn => sewn.garment == one)))
+  listed =
+    later.garments.filter(one => best_ways.any((_, way) => way.any(sewn => sewn.garment == one)))
   expect plan.garments.map(one => (one.pattern_id, one.garment_id))
     == listed.map(one => (one.pattern_id, if one.id > last_begun_id { none } else { some(one.id) }))
 
@@ -395,7 +402,10 @@ fn School.expect_fabrics(
       skill = @skills.first_where(one => one.id == sewing.skill_id) else panic("it was expected")
       way = List.filled_by(listed.size, other => other).filter_map(other => {
         given = try plan.garments[other].sewings.first_where(one => one.skill_id == skill.id)
-        Sewn { garment: listed[other], fabric_id: if other == at { fabric_id } else { given.fabric_id } }
+        Sewn {
+          garment: listed[other],
+          fabric_id: if other == at { fabric_id } else { given.fabric_id },
+        }
       })
 
       masters(way, @counted(student, skill), skill)
@@ -404,6 +414,7 @@ fn School.expect_fabrics(
     }))
 
     shared = @fabrics.filter(id => @marks_on(garment).is_empty() and good.all(ids => ids.has(id)))
-    expect sewings.map(sewing => some(sewing.fabric_id)) == good.map(ids => shared.min() else ids.min())
+    expect sewings.map(sewing => some(sewing.fabric_id))
+      == good.map(ids => shared.min() else ids.min())
   }
 }
