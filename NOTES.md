@@ -16,6 +16,8 @@ None.
 10. If I follow my plan and pass every sewing unaided, only its blocked skills are left in my way on the day that I planned for.
 11. My plan never has a sewing that I could do without, or a garment that I'd be refused today.
 12. No other student sees my plan.
+13. Two entries that have been merged never count as two fabrics, for anyone.
+14. A merge never changes how many garments count toward a skill of mine.
 
 ## Other rules
 - Two garments of one pattern are different garments.
@@ -36,6 +38,7 @@ None.
 - The next pattern is the one with the lowest step above their furthest, or the first of the course if they've begun nothing. A later one gets 409 `not_next`. The current garment needn't be finished first.
 - A pattern below their furthest step that they've never begun is optional, and never their next. They may begin it exactly when every skill that it requires is mastered, and otherwise get 409 `skills_missing`. Beginning it leaves their next pattern as it was.
 - A weakness is an unmastered skill that the next pattern requires, so a student who is ready has none. A student with no pattern above their furthest has no next pattern and isn't `is_ready`. Their weaknesses are the unmastered skills that any pattern exercises, optional ones included.
+- A teacher who asks for a student's plan gets the same one as the student does.
 - A plan is for the student's weaknesses as they'd stand in `days` times 24 hours, with no further work. Its sewings are taken to be recent then, so each has to be sewn within its skill's `recent_days` of that day. Withdrawn marks play no part in it.
 - A weakness is short while its `more_garments`, as of that day, exceeds the garments, begun or planned, that have its part and give it no evidence. While any is short, the plan adds a garment of the pattern with parts for the most short weaknesses, and on a tie the highest step. It chooses among the patterns that the student has begun and the optional ones that they may begin today, never their next.
 - A weakness is blocked with `too_few_fabrics` if the school lists fewer fabrics than it needs, and otherwise with `no_pattern` if it's short and none of those patterns has its part. It gets no sewings and causes no new garment.
@@ -48,6 +51,12 @@ None.
 - A pair is never split up or moved to give a third student company. So a lone student may share a weakness with someone in a pair, and the groups don't always leave the fewest alone.
 - `/lesson-groups` ignores a `student_id` that isn't a current student's.
 - Two skills, or two fabrics, can't have names that differ only in case, character width, spaces or invisible characters. Any such pair that was saved earlier stays, and one of two such skills has to be renamed before it can be changed.
+- Merging one fabric's entry into another applies at once, to old marks too, and can't be undone. Its work is then work in the kept fabric, in the grid, progress, plans, lesson groups and beginning a garment. No garment that was begun is taken back.
+- A merge rewrites no mark. So `/garments/:id/marks` still shows the `fabric_id` that the teacher gave, while progress shows the kept fabric's.
+- A merged entry isn't listed or planned, and a request that names it is refused as for an unknown fabric. Its name stays taken for as long as the kept fabric exists.
+- A kept fabric that's merged into a third takes along all that was merged into it.
+- A kept fabric can't be deleted if any mark, even a withdrawn one, names it or an entry that was merged into it. Otherwise deleting it frees all of their names.
+- A merge of an unknown `:id` gets 404, whatever its body. Otherwise an `into` that's missing, unknown or the same as `:id` gets 400.
 - A name needs at least one visible character.
 - A part that has been marked can't be dropped from its pattern. A pattern that names an unknown skill gets 409.
 - A closed account can't sign in or be reopened, though a request that it had just sent may still finish. Its student leaves the grid and the groups, and has no progress page or plan, but teachers still see their garments and marks. The first head's account can't be closed.
