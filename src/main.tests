@@ -883,8 +883,12 @@ test "senior students keep their place as the course changes, and see what's rea
 
 // ## A student's plan
 
+// Staff can read everyone's work, and still have to get the plan that the student does.
 fn plan_of(student: Person, query: Str = "") -> model.Plan {
-  json.decode_strict<model.Plan>(student.client.get("/students/{student.id}/plan{query}").body)
+  path = "/students/{student.id}/plan{query}"
+  own = student.client.get(path).body
+  expect admin().get(path).body == own
+  json.decode_strict<model.Plan>(own)
 }
 
 fn expect_plan(student: Person, garments: [model.PlannedGarment], blocked: [model.Blocked] = []) {
