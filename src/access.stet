@@ -115,14 +115,25 @@ pub fn Head.skills(self) -> sql.Writable<Skills, sql.Everyone> {
 pub type Fabrics {}
 pub data Fabric is Json, Row { id: Int, name: Text }
 
+// An entry is one of the school's fabrics until it's merged into another.
+pub data FabricEntry is Row { id: Int, name: Text, merged_into: Int? }
+
 Fabrics is tables.Unowned {
   name = "fabric"
-  Public = Fabric
+  Public = FabricEntry
 }
 
-pub fn fabrics() -> sql.Rows<Fabric> { Fabrics.readable() }
+pub fn fabrics() -> sql.Rows<FabricEntry> { Fabrics.readable().where("merged_into is null") }
+
+pub fn merged_entries() -> sql.Rows<FabricEntry> {
+  Fabrics.readable().where("merged_into is not null")
+}
 
 pub fn Head.fabrics(self) -> sql.Writable<Fabrics, sql.Everyone> {
+  @fabric_entries().where("merged_into is null")
+}
+
+pub fn Head.fabric_entries(self) -> sql.Writable<Fabrics, sql.Everyone> {
   Fabrics.whole().for_staff(@teacher)
 }
 

@@ -159,5 +159,15 @@ pub Migrations is db.Schema {
         drop function bare_key
         """,
     ),
+
+    // A merged entry keeps its row, which its marks refer to and which holds its name. An older
+    // build would count it as a fabric again, so one must not start.
+    db.step(
+      "add_fabric_merged_into",
+      """
+        alter table fabric add column merged_into bigint references fabric on delete cascade;
+        create index fabric_by_merged_into on fabric (merged_into)
+        """,
+    ).block_rollback(),
   ]
 }

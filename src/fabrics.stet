@@ -1,5 +1,7 @@
 // The school's fabrics. A mark names one from this list, so that a second spelling of a fabric
-// can't count toward mastery as a second fabric.
+// can't count toward mastery as a second fabric. If one is listed under two names anyway, a head
+// merges the entries.
+import error
 import json { Json }
 import server/db { Page, Tx }
 import server/http { Created, SignedIn }
@@ -12,6 +14,7 @@ pub fn add_routes(edit router: http.Router<Text>) {
   router.read("GET /fabrics", list_fabrics)
   router.change("POST /fabrics", add_fabric)
   router.change("DELETE /fabrics/:id", delete_fabric)
+  router.change("POST /fabrics/:id/merge", merge_fabric)
 }
 
 fn list_fabrics(_: SignedIn<Text>, paging: Paging) -> Page<Fabric> {
@@ -27,7 +30,24 @@ fn add_fabric(head: Head, edit tx: Tx, new: NewFabric) -> Created<Added> {
     """)))
 }
 
-// A foreign key refuses this if a mark names the fabric.
+// The entries that were merged into it go too. A foreign key refuses this if a mark names any.
 fn delete_fabric(head: Head, edit tx: Tx, id: Int) {
   tx.must_change("delete from {head.fabrics()} where id = {id}")
+}
+
+data Merge is Json { into: Int }
+
+// Marks stay as they are, and standings.stet reads each as work in the kept fabric.
+fn merge_fabric(head: Head, edit tx: Tx, id: Int, body: http.Later<Merge>) {
+  merged = error.found(tx.find<Fabric>(access.fabrics(), id))
+  kept = error.check_field(
+    "into",
+    tx.find<Fabric>(access.fabrics().where("id <> {merged.id}"), body.read().into),
+    "must be another fabric's id",
+  )
+
+  tx.must_change("""
+    update {head.fabric_entries()} set merged_into = {kept.id}
+    where id = {merged.id} or merged_into = {merged.id}
+    """)
 }

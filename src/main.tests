@@ -97,9 +97,11 @@ fn skill_body(name: Str, garments: Int = 2, fabrics: Int = 2, days: Int = 90) ->
 
 fn add_skill(name: Str) -> Int { admin().post("/skills", skill_body(name)).int_at("id") }
 
-fn add_fabric(name: Str) -> Int {
-  admin().post("/fabrics", json.object().put("name", name).finish()).int_at("id")
+fn try_adding_fabric(name: Str) -> Reply {
+  admin().post("/fabrics", json.object().put("name", name).finish())
 }
+
+fn add_fabric(name: Str) -> Int { try_adding_fabric(name).int_at("id") }
 
 test "a head sets the skills, and everyone reads them" {
   with_server(() => {
@@ -1062,6 +1064,212 @@ test "a plan leaves out the id of a new garment, and of a mark that isn't at ris
   })
 }
 
+// ## Merging fabrics
+
+fn merge(id: Int, into: Int, by: TestClient = admin()) -> Reply {
+  by.post("/fabrics/{id}/merge", json.object().put("into", into).finish())
+}
+
+fn fabric_names() -> List<Text> {
+  reply = admin().get("/fabrics")
+  List.filled_by(reply.int_at("items.size"), at => reply.text_at("items.{at}.name"))
+}
+
+// The ids that `add_cotton_school` gives out, beside `cotton` and `wool`.
+const momen = 2
+const plain_cotton = 4
+
+data Pupil { person: Person, yukatas: List<Int>, marks: List<Int> }
+
+// Adds a student who has sewn a yukata's collar in each of these fabrics, with that score.
+fn add_pupil(teacher: TestClient, name: Str, collars: [(Int, Int)]) -> Pupil {
+  var pupil = Pupil { person: add_person(name, "student"), yukatas: [], marks: [] }
+  for (fabric_id, score) in collars {
+    id = begin(teacher, pupil.person).int_at("id")
+    pupil.yukatas.push(id)
+    pupil.marks.push(mark(teacher, id, Work { fabric_id, score }).int_at("id"))
+  }
+
+  pupil
+}
+
+fn Pupil.is_ready(self) -> Bool { progress_of(@person).is_ready }
+
+// A school that lists cotton under three names.
+data CottonSchool {
+  teacher: TestClient,
+  aiko: Pupil,
+  ben: Pupil,
+  chie: Pupil,
+  dai: Pupil,
+  emi: Pupil,
+  fumi: Pupil,
+}
+
+fn add_cotton_school() -> CottonSchool {
+  expect add_yearly_skill("collar") == collar
+  expect ["cotton", "momen", "wool", "plain cotton"].map(add_fabric)
+    == [cotton, momen, wool, plain_cotton]
+  expect add_pattern(10, "yukata", [collar], requires: []) == yukata
+  expect add_pattern(20, "hitoe", [collar], requires: [collar]) == hitoe
+
+  teacher = add_person("sato", "teacher").client
+  school = CottonSchool {
+    aiko: add_pupil(teacher, "aiko", [(cotton, 85), (momen, 85)]),
+    ben: add_pupil(teacher, "ben", [(momen, 85), (wool, 85)]),
+    chie: add_pupil(teacher, "chie", [(cotton, 85), (momen, 85)]),
+    dai: add_pupil(teacher, "dai", [(cotton, 85)]),
+    emi: add_pupil(teacher, "emi", [(momen, 50), (wool, 85)]),
+    fumi: add_pupil(teacher, "fumi", [(momen, 85), (plain_cotton, 85)]),
+    teacher,
+  }
+
+  expect begin(school.teacher, school.chie.person, hitoe).status() == 201
+  school
+}
+
+// The grid and their progress both have to say this of their collars.
+fn CottonSchool.expect_collars(self, pupil: Pupil, garments: Int, fabrics: Int, is_mastered: Bool) {
+  shown = progress_of(pupil.person).skills[0]
+  expect (shown.garments, shown.fabrics, shown.is_mastered) == (garments, fabrics, is_mastered)
+
+  rows = json.decode_strict<model.Grid>(@teacher.get("/grid").body).items
+  expect rows.first_where(row => row.student_id == pupil.person.id)?.cells
+    == [model.Cell { skill_id: collar, garments, fabrics, is_mastered }]
+}
+
+// The student and their teacher both have to get this plan.
+fn CottonSchool.expect_plan(
+  self,
+  pupil: Pupil,
+  garments: [model.PlannedGarment],
+  blocked: [model.Blocked] = [],
+) {
+  expect_plan(pupil.person, garments, blocked)
+  path = "/students/{pupil.person.id}/plan"
+  expect @teacher.get(path).body == pupil.person.client.get(path).body
+}
+
+// Work in momen becomes work in cotton, and nobody loses a garment.
+fn CottonSchool.merge_momen(self) {
+  expect @aiko.is_ready() and @ben.is_ready() and @fumi.is_ready()
+  @expect_plan(@dai, [on_yukata(none, [sewing(collar, momen)])])
+  expect merge(momen, into: cotton, by: @teacher).status() == 403
+  expect merge(momen, into: cotton, by: @aiko.person.client).status() == 403
+  expect merge(momen, into: cotton).status() == 204
+  expect fabric_names() == ["cotton", "wool", "plain cotton"]
+
+  @expect_collars(@aiko, garments: 2, fabrics: 1, is_mastered: false)
+  expect begin(@teacher, @aiko.person, hitoe).text_at("code") == "skills_missing"
+  expect json.decode_strict<model.Groups>(@teacher.get("/lesson-groups").body).groups.any(group => {
+    group.skill_id == collar and group.students.any(one => one.id == @aiko.person.id)
+  })
+
+  expect @ben.is_ready() and @fumi.is_ready()
+
+  @expect_collars(@chie, garments: 2, fabrics: 1, is_mastered: false)
+  expect @chie.person.client.get("/garments").int_at("items.2.pattern_id") == hitoe
+  expect begin(@teacher, @chie.person, hitoe).status() == 201
+}
+
+fn CottonSchool.plan_without_momen(self) {
+  @expect_plan(@dai, [on_yukata(none, [sewing(collar, wool)])])
+  @expect_plan(@emi, [on_yukata(@emi.yukatas[0], [resewing(collar, cotton)])])
+  @expect_plan(@aiko, [on_yukata(@aiko.yukatas[1], [resewing(collar, wool, @aiko.marks[1])])])
+  expect mark(@teacher, @aiko.yukatas[1], Work { fabric_id: wool, score: 85 }).status() == 201
+  expect @aiko.is_ready()
+}
+
+// Each refusal is the same as for an id that was never a fabric's.
+fn CottonSchool.refuse_momen(self) {
+  (momens, unknowns) = (@requests_naming(momen), @requests_naming(99))
+  expect momens.map(reply => reply.status()) == [400, 404, 404, 400]
+  expect momens.map(reply => copy reply.body) == unknowns.map(reply => copy reply.body)
+  expect try_adding_fabric("Momen").status() == 409
+  expect merge(wool, into: wool).status() == 400
+  expect fabric_names() == ["cotton", "wool", "plain cotton"]
+}
+
+fn CottonSchool.requests_naming(self, fabric_id: Int) -> List<Reply> {
+  [
+    mark(@teacher, @dai.yukatas[0], Work { fabric_id }),
+    admin().delete("/fabrics/{fabric_id}"),
+    merge(fabric_id, into: wool),
+    merge(wool, into: fabric_id),
+  ]
+}
+
+// Cotton takes momen along.
+fn CottonSchool.merge_cotton(self) {
+  expect merge(cotton, into: plain_cotton).status() == 204
+  expect fabric_names() == ["wool", "plain cotton"]
+  @expect_collars(@fumi, garments: 2, fabrics: 1, is_mastered: false)
+  expect @ben.is_ready() and @aiko.is_ready()
+  @expect_plan(@emi, [on_yukata(@emi.yukatas[0], [resewing(collar, plain_cotton)])])
+}
+
+test "two entries that are merged are one fabric from then on" {
+  with_server(() => {
+    school = add_cotton_school()
+    school.merge_momen()
+    school.plan_without_momen()
+    school.refuse_momen()
+    school.merge_cotton()
+
+    raised = skill_body("collar", fabrics: 3, days: 365)
+    expect admin().put("/skills/{collar}", raised).status() == 204
+    too_few = model.Blocked { skill_id: collar, reason: "too_few_fabrics" }
+    school.expect_plan(school.dai, [], [too_few])
+
+    (kept, kinu) = (add_fabric("silk"), add_fabric("kinu"))
+    expect merge(kinu, into: kept).status() == 204
+    expect admin().delete("/fabrics/{kept}").status() == 204
+    expect ["silk", "kinu"].all(name => try_adding_fabric(name).status() == 201)
+  })
+}
+
+test "a merge of an unknown fabric gets 404 whatever its body, and otherwise a bad body gets 400" {
+  with_course(() => {
+    for body in ["", "\{", `{}`, `{"into":null}`, `{"into":"silk"}`, `{"into":99}`, `{"into":1}`] {
+      expect admin().post("/fabrics/99/merge", body).status() == 404
+      expect admin().post("/fabrics/{cotton}/merge", body).status() == 400
+    }
+
+    expect fabric_names() == ["cotton", "silk"]
+  })
+}
+
+test "a merge rewrites no mark, and progress shows the kept fabric" {
+  with_school((sato, aiko) => {
+    path = "/garments/{pass(sato, aiko, silk, [collar])}/marks"
+    before = sato.get(path).body
+    expect merge(silk, into: cotton).status() == 204
+    expect sato.get(path).body == before
+    expect progress_of(aiko).skills[0].marks.map(one => one.fabric_id) == [cotton]
+  })
+}
+
+test "a kept fabric can't be deleted if any of its entries was ever used" {
+  (used, is_withdrawn) = (each(cotton, silk, wool), each(false, true))
+  with_school((sato, aiko) => {
+    expect add_fabric("wool") == wool
+    _ = pass(sato, aiko, used, [collar])
+    if is_withdrawn { expect sato.post("/marks/1/withdraw", "").status() == 204 }
+    expect merge(cotton, into: silk).status() == 204 and merge(silk, into: wool).status() == 204
+    expect admin().delete("/fabrics/{wool}").status() == 409
+    expect ["cotton", "silk", "wool"].all(name => try_adding_fabric(name).status() == 409)
+  })
+}
+
+test "deleting an unused fabric frees the names that came to it through two merges" {
+  with_course(() => {
+    expect add_fabric("wool") == wool
+    expect merge(cotton, into: silk).status() == 204 and merge(silk, into: wool).status() == 204
+    expect admin().delete("/fabrics/{wool}").status() == 204
+    expect ["cotton", "silk", "wool"].all(name => try_adding_fabric(name).status() == 201)
+  })
+}
+
 // ## Calls at the same time
 // A test that calls `simulate` runs many times, with the calls in another order.
 
@@ -1621,6 +1829,7 @@ fn set_up_student(name: Str) -> Customer {
 
   haori = pattern_body(40 + student.id, "haori", [collar, lining], requires: [collar, hem])
   _ = admin().put("/patterns/{admin().post("/patterns", haori).int_at("id")}", haori)
+  _ = merge(add_fabric("momen {student.id}"), into: cotton)
   _ = student.client.get("/students/{student.id}/progress")
   _ = student.client.get("/students/{student.id}/plan?days=100")
   _ = student.client.get("/garments?student_id={student.id}")

@@ -45,6 +45,7 @@ pub fn standard_of(skill: Skill) -> Standard {
 }
 
 // The patterns that a student has begun, and their marks, apart from any that were withdrawn.
+// Work that was marked in a merged entry has the kept fabric's id.
 pub data History { student: Student, begun: List<Int> = [], attempts: List<Attempt> = [] }
 
 data BegunRow is Row { student_id: Int, pattern_id: Int }
@@ -77,9 +78,10 @@ pub fn load_histories(edit tx: Tx, work: VisibleWork, students: [Student]) -> Li
   )
 
   marked = tx.all<AttemptRow>("""
-    select student_id, mark.id as mark_id, garment_id, mark.skill_id, fabric_id,
-      score, pass_score, help, sewn_at
+    select student_id, mark.id as mark_id, garment_id, mark.skill_id,
+      coalesce(fabric.merged_into, fabric_id) as fabric_id, score, pass_score, help, sewn_at
     from {work.marks} join {access.parts()} using (pattern_id, skill_id)
+      left join {access.merged_entries()} on fabric.id = fabric_id
     where student_id = any({ids}) and withdrawn_at is null
     order by mark.id
     """)
