@@ -169,5 +169,21 @@ pub Migrations is db.Schema {
         create index fabric_by_merged_into on fabric (merged_into)
         """,
     ).block_rollback(),
+
+    // Reading a mark follows `merged_into` just once, so a chain would count as two fabrics.
+    db_rules.always(
+      "kept_fabric_is_not_merged",
+      "fabric",
+      """
+        not exists (
+          select 1 from fabric kept
+          where kept.id = fabric.merged_into and kept.merged_into is not null)
+        """,
+    ),
+    db_rules.on_update(
+      "merged_fabric_stays_merged",
+      "fabric",
+      "old.merged_into is null or new.merged_into is not null",
+    ),
   ]
 }

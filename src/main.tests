@@ -1270,6 +1270,31 @@ test "deleting an unused fabric frees the names that came to it through two merg
   })
 }
 
+test "the database refuses to list a merged entry again, or to leave one merged into another" {
+  with_course(() => {
+    expect add_fabric("wool") == wool and merge(cotton, into: silk).status() == 204
+    with db.Pool = db.new_pool(), db.Db = test_db.of_scene() {
+      expect refusal_of_merge(cotton, into: none).contains("merged_fabric_stays_merged")
+      for (id, into) in [(silk, wool), (wool, cotton), (silk, cotton), (wool, wool)] {
+        expect refusal_of_merge(id, into).contains("kept_fabric_is_not_merged")
+      }
+
+      expect refusal_of_merge(wool, into: silk) == ""
+    }
+  })
+}
+
+// Changes just that entry's row, and returns why that was refused, if it was.
+fn refusal_of_merge(id: Int, into: Int?) -> Text {
+  db.transaction(tx => {
+    tx.must_change("update fabric set merged_into = {into} where id = {id}")
+  }) catch e {
+    return "{e}"
+  }
+
+  ""
+}
+
 // ## Calls at the same time
 // A test that calls `simulate` runs many times, with the calls in another order.
 
@@ -1315,6 +1340,52 @@ test "a mark isn't lost to a garment or a part that's deleted at the same time" 
       }
 
     expect collar_counts(sato) == if is_marked { (1, 1) } else { (0, 0) }
+  })
+}
+
+// Returns both statuses.
+fn at_once(first: fn() -> Reply, second: fn() -> Reply) -> (Int, Int) {
+  simulate(only: [], () => tasks.all(() => first().status(), () => second().status()))
+}
+
+test "of two fabrics that are merged into each other at once, one is kept" {
+  with_school((sato, aiko) => {
+    for fabric in [cotton, silk] { _ = pass(sato, aiko, fabric, [collar]) }
+    statuses = at_once(() => merge(cotton, into: silk), () => merge(silk, into: cotton))
+    expect (statuses, fabric_names())
+      == if statuses.0 == 204 { ((204, 400), ["silk"]) } else { ((400, 204), ["cotton"]) }
+    expect collar_counts(sato) == (2, 1)
+  })
+}
+
+test "an entry isn't left behind by a fabric that's merged on at the same time" {
+  with_school((sato, aiko) => {
+    expect add_fabric("wool") == wool
+    for fabric in [cotton, silk, wool] { _ = pass(sato, aiko, fabric, [collar]) }
+    statuses = at_once(() => merge(cotton, into: silk), () => merge(silk, into: wool))
+    expect (statuses, collar_counts(sato))
+      == if statuses.0 == 204 { ((204, 204), (3, 1)) } else { ((400, 204), (3, 2)) }
+  })
+}
+
+test "a mark in an entry that's merged at the same time is refused, or is in the kept fabric" {
+  with_school((sato, aiko) => {
+    _ = pass(sato, aiko, cotton, [collar])
+    id = begin(sato, aiko).int_at("id")
+    statuses =
+      at_once(() => mark(sato, id, Work { fabric_id: silk }), () => merge(silk, into: cotton))
+    expect (statuses, collar_counts(sato))
+      == if statuses.0 == 201 { ((201, 204), (2, 1)) } else { ((400, 204), (1, 1)) }
+  })
+}
+
+test "work isn't lost to a kept fabric that's deleted during the merge" {
+  with_school((sato, aiko) => {
+    _ = pass(sato, aiko, silk, [collar])
+    statuses = at_once(() => merge(silk, into: cotton), () => admin().delete("/fabrics/{cotton}"))
+    expect (statuses, fabric_names())
+      == if statuses.0 == 204 { ((204, 409), ["cotton"]) } else { ((400, 204), ["silk"]) }
+    expect collar_counts(sato) == (1, 1)
   })
 }
 
