@@ -1270,6 +1270,22 @@ test "deleting an unused fabric frees the names that came to it through two merg
   })
 }
 
+// These two were duplicates when keys last changed, so the second kept its old key.
+test "a merged name that was saved with an older key stays taken once its twin is deleted" {
+  saved: Sql = """
+    insert into fabric (name, name_key) values ('Raw silk', 'raw silk'), ('Raw  silk', 'raw  silk')
+    """
+
+  test_db.run(main, database.Migrations.steps[..11], inserts: [saved], () => {
+    kept = add_fabric("habutai")
+    expect merge(2, into: kept).status() == 204 and admin().delete("/fabrics/1").status() == 204
+    (reply, usual) = (try_adding_fabric("Raw  silk"), try_adding_fabric("habutai"))
+    expect reply.status() == 409 and reply.body == usual.body
+    expect admin().delete("/fabrics/{kept}").status() == 204
+    expect try_adding_fabric("Raw  silk").status() == 201
+  })
+}
+
 test "the database refuses to list a merged entry again, or to leave one merged into another" {
   with_course(() => {
     expect add_fabric("wool") == wool and merge(cotton, into: silk).status() == 204
