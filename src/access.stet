@@ -123,11 +123,9 @@ Fabrics is tables.Unowned {
   Public = FabricEntry
 }
 
-pub fn fabrics() -> sql.Rows<FabricEntry> { Fabrics.readable().where("merged_into is null") }
+pub fn fabrics() -> sql.Rows<FabricEntry> { fabric_entries().where("merged_into is null") }
 
-pub fn merged_entries() -> sql.Rows<FabricEntry> {
-  Fabrics.readable().where("merged_into is not null")
-}
+pub fn fabric_entries() -> sql.Rows<FabricEntry> { Fabrics.readable() }
 
 pub fn Head.fabrics(self) -> sql.Writable<Fabrics, sql.Everyone> {
   @fabric_entries().where("merged_into is null")

@@ -26,7 +26,8 @@ data NewFabric is Json { name: Name }
 fn add_fabric(head: Head, edit tx: Tx, new: NewFabric) -> Created<Added> {
   // The table's unique key would miss a merged entry that still has an older version's key.
   key = api.name_key(new.name)
-  merged_names = tx.all<Text>("select name from {access.merged_entries()}")
+  merged_names =
+    tx.all<Text>("select name from {access.fabric_entries()} where merged_into is not null")
   if merged_names.any(name => api.name_key(name) == key) {
     fail error.conflict("it already exists")
   }

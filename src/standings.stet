@@ -77,11 +77,12 @@ pub fn load_histories(edit tx: Tx, work: VisibleWork, students: [Student]) -> Li
     "select distinct student_id, pattern_id from {work.garments} where student_id = any({ids})"
   )
 
+  // This joins every entry. A join to just the merged ones is slow until Postgres has counted them.
   marked = tx.all<AttemptRow>("""
     select student_id, mark.id as mark_id, garment_id, mark.skill_id,
-      coalesce(fabric.merged_into, fabric_id) as fabric_id, score, pass_score, help, sewn_at
+      coalesce(fabric.merged_into, fabric.id) as fabric_id, score, pass_score, help, sewn_at
     from {work.marks} join {access.parts()} using (pattern_id, skill_id)
-      left join {access.merged_entries()} on fabric.id = fabric_id
+      join {access.fabric_entries()} on fabric.id = mark.fabric_id
     where student_id = any({ids}) and withdrawn_at is null
     order by mark.id
     """)
