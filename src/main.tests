@@ -1615,7 +1615,7 @@ fn Term.mark_part(edit self, garment: model.Garment, part: model.Part) {
   days = @school.skills[part.skill_id - 1].recent_days
   work = Work {
     skill_id: part.skill_id,
-    fabric_id: 1 + @rng.below(3),
+    fabric_id: pick(edit @rng, @school.fabrics),
     score: part.pass_score + pick(edit @rng, [-1, 0, 0, 5, 10, 15]),
     help: if @rng.below(7) > 0 {
       "unaided"
@@ -1784,6 +1784,17 @@ test "through a term of random work, the server agrees with the model" {
 
 // ## A term of plans
 
+// The model tries every way to sew, so a student with many garments makes way for another.
+fn Term.pick_for_plan(edit self, step: Int) -> model.Student {
+  at = @rng.below(@school.students.size)
+  if @school.garments.count(one => one.student_id == @school.students[at].id) > 7 {
+    expect admin().delete("/accounts/{@school.students.remove(at).id}").status() == 204
+    @enroll("student {step}")
+  }
+
+  @school.students[at]
+}
+
 fn Term.compare_plan(edit self, student: model.Student, days: Int) -> model.Plan {
   @school.now = Clock.now()
   plan = plan_of(@person(student), "?days={days}")
@@ -1863,14 +1874,7 @@ test "through a term, each plan is the model's, and following one leaves only it
   with_server(() => {
     var term = begin_term(seed)
     for step in 0..500 {
-      // The model tries every way to sew, so a student with many garments makes way for another.
-      at = term.rng.below(term.school.students.size)
-      if term.school.garments.count(one => one.student_id == term.school.students[at].id) > 7 {
-        term.school.students.remove(at)
-        term.enroll("student {step}")
-      }
-
-      student = term.school.students[at]
+      student = term.pick_for_plan(step)
       if step % 100 == 99 { term.add_skill_behind(student) }
       match term.rng.below(32) {
         0..=9 => term.begin_garment(student)
@@ -1889,6 +1893,79 @@ test "through a term, each plan is the model's, and following one leaves only it
 
     for event in [
       "too_few_fabrics", "no_pattern", "new", "optional", "risk", "followed", "followed later",
+    ] {
+      expect term.seen.has(event)
+    }
+  })
+}
+
+// ## A term of merges
+
+// Usually a listed fabric's id, and otherwise any that there has been, or the next.
+fn Term.some_fabric(edit self) -> Int {
+  if @rng.below(4) > 0 { return pick(edit @rng, @school.fabrics) }
+  1 + @rng.below(@school.fabrics[@school.fabrics.size - 1] + 1)
+}
+
+fn Term.shown_cells(self) -> List<model.Cell> {
+  json.decode_strict<model.Grid>(@teacher.get("/grid").body).items.flat_map(row => copy row.cells)
+}
+
+fn Term.merge_fabric(edit self) {
+  (id, into, before) = (@some_fabric(), @some_fabric(), @shown_cells())
+  status = merge(id, into).status()
+  expect status == @school.merge_fabric(id, into)
+  @seen.add("merge {status}")
+
+  // Whatever the model says, nobody gains or loses a garment, or has more fabrics than are listed.
+  after = @shown_cells()
+  expect after.map(cell => cell.garments) == before.map(cell => cell.garments)
+  expect after.all(cell => cell.fabrics <= fabric_names().size)
+  if after.count(cell => cell.is_mastered) < before.count(cell => cell.is_mastered) {
+    @seen.add("mastery lost")
+  }
+}
+
+fn Term.delete_fabric(edit self) {
+  if @school.fabrics.size == 1 { return }  // There has to be one to sew in.
+  id = @some_fabric()
+  status = admin().delete("/fabrics/{id}").status()
+  expect status == @school.delete_fabric(id)
+  @seen.add("delete {status}")
+}
+
+test "through a term in which fabrics are merged, the server agrees with the model" {
+  set_time_limit(120s)
+  seed = each(1..=3)
+  with_server(() => {
+    var term = begin_term(seed)
+    for step in 0..300 {
+      student = term.pick_for_plan(step)
+      match term.rng.below(24) {
+        0..=7 => term.begin_garment(student)
+        8..=12 => term.sew_again(student)
+        13 => term.withdraw(student)
+        14..=16 => term.merge_fabric()
+        17..=19 => term.delete_fabric()
+        else => if term.school.fabrics.size < 4 {
+          term.school.fabrics.push(add_fabric("fabric {step}"))
+        }
+      }
+
+      term.compare(student)
+      _ = term.compare_plan(student, pick(edit term.rng, [0, 0, 30]))
+    }
+
+    // In the end, they all turn out to be the same cloth.
+    while term.school.fabrics.size > 1 { term.merge_fabric() }
+    for student in copy term.school.students {
+      term.compare(student)
+      _ = term.compare_plan(student, days: 365)
+    }
+
+    for event in [
+      "merge 204", "merge 400", "merge 404", "delete 204", "delete 404", "delete 409",
+      "mastery lost", "skills_missing", "advanced", "too_few_fabrics", "risk",
     ] {
       expect term.seen.has(event)
     }

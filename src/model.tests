@@ -145,6 +145,26 @@ pub fn School.patterns_with(self, new: Pattern) -> List<Pattern>? {
   patterns
 }
 
+// Returns the reply's status. It's as if the work had been marked in the kept fabric all along.
+pub fn School.merge_fabric(edit self, id: Int, into: Int) -> Int {
+  if not @fabrics.has(id) { return 404 }
+  if not @fabrics.has(into) or into == id { return 400 }
+  @fabrics.retain(other => other != id)
+  for edit mark in @marks {
+    if mark.fabric_id == id { mark.fabric_id = into }
+  }
+
+  204
+}
+
+// Returns the reply's status.
+pub fn School.delete_fabric(edit self, id: Int) -> Int {
+  if not @fabrics.has(id) { return 404 }
+  if @marks.any(mark => mark.fabric_id == id) { return 409 }
+  @fabrics.retain(other => other != id)
+  204
+}
+
 // ## Replies
 
 pub data Grid is Json { skills: List<Skill>, items: List<GridRow> }
