@@ -6,12 +6,13 @@ An HTTP service on Postgres for a sewing school. Teachers mark each part of the 
 - A **pattern** is a kind of garment, such as a yukata. It has a `step` in the course, the skills that it `requires`, and one **part** for each skill that it exercises, with its own `pass_score`.
 - A **garment** is one physical piece. A student may repeat any pattern that they've begun, and may begin the next one once all that it requires is mastered. The next is the first above the furthest step that they've begun. One below that step is **optional**: they may begin it on the same terms, but never have to.
 - A **mark** records one sewing of one part. If a part is resewn, its latest unaided sewing stands.
+- A **fabric** is an entry in the school's list. If one cloth is listed twice, a head can **merge** the entries, and its work then counts as one fabric's.
 
 NOTES.md has the finer rules.
 
 ## Running it
 
-It needs Postgres 14 or later. `with-database` starts a development database. To use your own, set `DATABASE_URL` and run the program directly. It creates its tables, and listens on `HOST` and `PORT`, which default to 127.0.0.1:8080. Set `HOSTS` to any public names that it answers to.
+It needs Postgres 14 or later. `with-database` starts a development database. To use your own, set `DATABASE_URL` and run the program directly. It creates its tables, and listens on `HOST` and `PORT`, which default to 127.0.0.1:8080. Set `HOSTS` to any public names that it answers to. A build from before fabrics could be merged won't start on a database that this one has used, and one that's still running should be stopped before the first merge.
 
     stet build
     export ADMIN_TOKEN=$(openssl rand -hex 16)
@@ -53,6 +54,7 @@ Send a token as `Authorization: Bearer …`. The roles are `student`, `teacher` 
 | `POST /accounts`, `POST /accounts/:id/token`, `DELETE /accounts/:id` | head | Adds an account, replaces its token, or closes it |
 | `POST /skills`, `/fabrics`, `/patterns`, and `DELETE` with `/:id` | head | Adds one, or deletes one that's unused |
 | `PUT /skills/:id`, `/patterns/:id` | head | Replaces one, with the same body as its `POST` |
+| `POST /fabrics/:id/merge` | head | Merges that entry `into` the fabric to keep, as in `{"into": 1}`, for good. The entry leaves the list, its name stays taken, and its work counts as the kept fabric's |
 
 Adding something replies with its `id`. Lists and the grid come in pages of up to 100 `items`: pass `next` as `?after=` for more. An optional field with no value is left out. To retry a write safely, send it with an `Idempotency-Key` header.
 
@@ -76,7 +78,7 @@ Proved, for any rows that the database returns, as long as no two marks, student
 - No lesson group is empty or over the size that was asked for, and everyone in it has its weakness. Of the students who were read, each one with a weakness is in exactly one, and nobody else is in any.
 
 Where the proofs stop:
-- They don't see what a SQL statement does, or how a reply becomes JSON. So reading the right rows, leaving out withdrawn marks and students who have left, and saving each value in its column are only tested.
+- They don't see what a SQL statement does, or how a reply becomes JSON. So reading the right rows, leaving out withdrawn marks and students who have left, reading a merged entry's work as the kept fabric's, and saving each value in its column are only tested.
 - They don't say that the right students are read. That the grid lists every current student, and that a progress page or a plan is for the student who was asked for, are only tested.
 - They don't say that a request gets an answer. That a valid one succeeds, and that grouping and planning come to an end, are only tested.
 - The rule on saving a garment takes `writable_garments`, in src/access.stet, to be the only way to write that table. The compiler checks that only the functions that save and delete a garment call it. It doesn't check that the file offers no second way, or that the second function only deletes.
@@ -88,13 +90,15 @@ Checked on every call for a plan, which gets 500 if it fails:
 Checked by the database, on every write:
 - A mark can't be rewritten or deleted, and a withdrawal can't be undone.
 - A pattern can't require a skill that no earlier one exercises.
+- A merged entry can't return to the list of fabrics, and the fabric that it's merged into is always one that's listed.
 
 Only tested:
 - The whole server, against the plain model in src/model.tests. Over three random terms, the grid, a student's progress and the lesson groups are compared after each step, while skills, pass scores, patterns and the date change.
-- The rest of a plan: that each sewing is on a part that its garment has and in a listed fabric, which garments and fabrics are chosen, their order, `is_resewing` and `risks_mark_id`. Over three more terms, plans are compared with the model, which tries every way to sew. Some are then followed on the server, where each sewing has to be needed and only the blocked skills may be left.
+- The rest of a plan: that each sewing is on a part that its garment has and in a listed fabric, which garments and fabrics are chosen, their order, `is_resewing` and `risks_mark_id`. Over three more terms, plans are compared with the model, which tries every way to sew. Some are then followed on the server, where each sewing has to be needed and only the blocked skills may be left. Staff have to get the same plan as its student does, each time.
+- Merging: that merged entries count as one fabric, that no skill gains or loses a garment, and which names stay taken. Over three more terms, the grid, progress, lesson groups and plans are compared with the model while fabrics are added, merged and deleted. A school of 360,000 marks has its 1,000 entries merged into one.
 - That passing on `more_garments` further garments, with any resewing in other fabrics, does master the skill, over generated histories.
 - Who may see and change what, on every route, and that a student's replies are the same with or without another student's garment, mark or withdrawal, and whatever its score. That leaves out how long a reply takes, and the gaps between ids (NOTES.md).
-- Marking, withdrawing, deleting, advancing and planning while others act at the same time, a school of 250 students whose teachers mark at once, and twelve teachers who read the grid and the groups at once, for 100 students with 3,600 marks each.
+- Marking, withdrawing, deleting, advancing, planning and merging while others act at the same time, a school of 250 students whose teachers mark at once, and twelve teachers who read the grid and the groups at once, for 100 students with 3,600 marks each.
 - A course of 1,000 patterns, whose 100 students have passed over every other one.
 - Plans where each skill needs 100 garments and 100 fabrics: for 1,200 skills on one pattern, for 1,000 patterns, and for a student with 18,000 marks.
 - That generated requests get no 500, and that a fabric can't be listed again under another case, width or spacing, or with invisible characters, even if it was saved by an earlier version.
