@@ -62,30 +62,35 @@ The grid and the lesson groups read every mark of 100 students at a time. That w
 
 ## What's proved, and what's tested
 
-Proved, for any rows that the database returns, as long as no two marks, students or patterns share an id, and no two patterns share a step:
-- A mark is evidence exactly when it's for that skill, unaided, passing and recent, and its part hasn't since been resewn unaided.
+Here a student is **cleared** for a pattern if they may begin it. Their **weaknesses** are the unmastered skills that their next pattern requires or, if they have no next pattern, that any pattern exercises.
+
+Proved, for any rows that the database returns, as long as no two marks, students, skills or patterns share an id, and no two patterns share a step:
+- A mark is evidence for its skill exactly when it's unaided, passing and recent, and its part hasn't since been resewn unaided.
 - A garment gives a skill one piece of evidence at most, however often the part is resewn.
 - A skill is mastered exactly when its evidence has enough garments and enough different fabrics. "Enough" and "recent" go by that skill's own `garments_needed`, `fabrics_needed` and `recent_days`.
 - A student is judged on all of the marks and garments that were read for them, and on nobody else's.
 - A student's next pattern is the lowest above every step that they've begun, and they have none only if there's no such pattern.
-- A student is cleared to begin a new pattern exactly when it's their next or it's optional, and each skill that it requires is mastered. So nobody skips a pattern above their furthest step.
+- A student is always cleared to repeat a pattern. They're cleared for a new one exactly when it's their next or it's optional, and each skill that it requires is mastered. So nobody skips a pattern above their furthest step.
 - Adding a pattern below a student's furthest step, or beginning one, changes neither their next pattern nor whether they're ready for it.
-- A garment is only saved for a student who was cleared for its pattern, or has begun it before, going by their own work as it was read in the same transaction. That covers any route that's added later, within the limits below. `POST /garments` saves one at most, for the student and pattern that it looked up by the request's ids, and once it has read their work, it doesn't refuse a student who is cleared.
-- The grid and a student's progress show those same cells and weaknesses, and say `is_ready` exactly when the student is cleared for their next pattern. Each mark's verdict is true of it, and `counts_until`, `more_garments` and `more_fabrics` follow from the skill's numbers.
-- `more_garments` is the larger of `garments_needed` and `fabrics_needed`, less `garments`, and never below 0. No further work can master the skill on fewer.
-- A plan is made from the work that was read for its student, and for the `days` that were asked for. None of its new garments would be refused today, or is their next pattern.
-- A skill is only blocked with `too_few_fabrics` if the school lists fewer than it needs. It's only blocked with `no_pattern` if there are enough, and no pattern that the student may begin today, other than their next, has its part.
+- A garment is only saved for a student who is cleared for its pattern, going by their own work as it was read in the same transaction. That holds for routes that are added later, too.
+- `POST /garments` saves one garment at most, for the student and pattern that it looked up by the request's ids. Once it has read their work, it doesn't refuse a student who is cleared.
+- The grid and a student's progress both show mastery and weaknesses by these rules, and say `is_ready` exactly when the student is cleared for their next pattern.
+- In progress, each mark's verdict is true of it, and `counts_until` is when it gets too old.
+- `more_fabrics` is `fabrics_needed` less `fabrics`. `more_garments` is the larger of `garments_needed` and `fabrics_needed`, less `garments`. Neither goes below 0, and the skill can't be mastered on fewer further garments.
+- A plan is made from the work that was read for its student, and for the `days` that were asked for. None of its new garments would be refused today, or is their next pattern. That the plan works is checked on every call, as below.
+- A plan only blocks a skill with `too_few_fabrics` if fewer fabrics were read than the skill needs. It only blocks one with `no_pattern` if there are enough, and the student isn't cleared today for any pattern that has its part, other than their next.
 - No lesson group is empty or over the size that was asked for, and everyone in it has its weakness. Of the students who were read, each one with a weakness is in exactly one, and nobody else is in any.
 
 Where the proofs stop:
-- They don't see what a SQL statement does, or how a reply becomes JSON. So reading the right rows, leaving out withdrawn marks and students who have left, reading a merged entry's work as the kept fabric's, and saving each value in its column are only tested.
+- They don't see what a SQL statement does, or how a reply becomes JSON. So reading the right rows, leaving out withdrawn marks and students who have left, and saving each value in its column are only tested.
+- They know nothing of merging. That merged entries count as one fabric, and that a plan counts and names just the fabrics that the school lists, are only tested.
 - They don't say that the right students are read. That the grid lists every current student, and that a progress page or a plan is for the student who was asked for, are only tested.
 - They don't say that a request gets an answer. That a valid one succeeds, and that grouping and planning come to an end, are only tested.
-- The rule on saving a garment takes `writable_garments`, in src/access.stet, to be the only way to write that table. The compiler checks that only the functions that save and delete a garment call it. It doesn't check that the file offers no second way, or that the second function only deletes.
+- The rule on saving a garment assumes that `writable_garments`, in src/access.stet, is the only way to write that table. The compiler checks that just two functions call it, one to save a garment and one to delete it. It doesn't check that the file offers no other way, or that the deleting function never adds a garment.
 
-Checked on every call for a plan, which gets 500 if it fails:
-- Passing each of its sewings unaided would leave just its blocked skills as weaknesses, on the day that it's for.
-- Each other weakness has the larger of its `more_garments` and `more_fabrics` in sewings, as of that day, and no other skill has any.
+Checked on every call for a plan, which gets 500 if a check fails:
+- Passing each of its sewings unaided, on the day that it's for, would leave just its blocked skills as weaknesses. A sewing that's done more than its skill's `recent_days` before that day won't count by then, and the plan doesn't warn of this.
+- Each weakness that isn't blocked gets as many sewings as the larger of its `more_garments` and `more_fabrics` on that day. No other skill gets any.
 
 Checked by the database, on every write:
 - A mark can't be rewritten or deleted, and a withdrawal can't be undone.
