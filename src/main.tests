@@ -1064,6 +1064,51 @@ test "a plan leaves out the id of a new garment, and of a mark that isn't at ris
   })
 }
 
+// ## Correcting a mark
+
+// Runs a scene with a teacher and a student. One garment masters a skill, for 30 days if it's the
+// collar and for 365 if it's the hem, and a hitoe requires both.
+fn with_short_course(scene: fn(TestClient, Person)) {
+  with_server(() => {
+    skills = [("collar", 30), ("hem", 365)].map(((name, days)) => {
+      admin().post("/skills", skill_body(name, garments: 1, fabrics: 1, days: days)).int_at("id")
+    })
+
+    expect skills == [collar, hem] and add_fabric("cotton") == cotton
+    expect add_pattern(10, "yukata", skills, requires: []) == yukata
+    expect add_pattern(20, "hitoe", skills, requires: skills) == hitoe
+    scene(add_person("sato", "teacher").client, add_person("student", "student"))
+  })
+}
+
+test "correcting an old mark doesn't hide a later failure" {
+  with_short_course((sato, ben) => {
+    (id, first_sewn) = (begin(sato, ben).int_at("id"), Clock.now() - day * 10)
+    expect mark(sato, id, Work { skill_id: hem, score: 85 }).status() == 201
+    slip = mark(sato, id, Work { score: 58, sewn_at: first_sewn }).int_at("id")
+    expect mark(sato, id, Work { score: 40, sewn_at: Clock.now() - day * 5 }).status() == 201
+    expect sato.post("/marks/{slip}/withdraw", "").status() == 204
+
+    undated = json.encode(Work { score: 85 })
+    for body in [undated, undated.replace("}", `,"sewn_at":null}`)] {
+      reply = sato.post("/garments/{id}/marks", body)
+      expect reply.status() == 400 and reply.text_at("field") == "sewn_at"
+      expect reply.contains("withdrawn")
+    }
+
+    expect sato.get("/garments/{id}/marks").int_at("items.size") == 3
+    expect mark(sato, id, Work { score: 85, sewn_at: first_sewn }).status() == 201
+    expect progress_of(ben).skills[0].marks.map(one => (one.score, copy one.verdict))
+      == [(40, "below_pass"), (85, "resewn")]
+    expect begin(sato, ben, hitoe).text_at("code") == "skills_missing"
+
+    // Another part, and the same part of another garment, still need no date.
+    expect mark(sato, id, Work { skill_id: hem, score: 85 }).status() == 201
+    expect mark(sato, begin(sato, ben).int_at("id"), Work { score: 85 }).status() == 201
+    expect progress_of(ben).is_ready
+  })
+}
+
 // ## Merging fabrics
 
 fn merge(id: Int, into: Int, by: TestClient = admin()) -> Reply {
