@@ -1827,6 +1827,64 @@ test "through a term of random work, the server agrees with the model" {
   })
 }
 
+// ## A term of corrections
+
+// Marks one of their parts without saying when it was sewn.
+fn Term.mark_undated(edit self, student: model.Student) {
+  garments = @school.garments.filter(garment => garment.student_id == student.id)
+  garment = @rng.choice(garments) else return
+  skill_id = pick(edit @rng, @school.pattern(garment.pattern_id).parts).skill_id
+  (fabric_id, score, is_aided) = (1 + @rng.below(3), 50 + @rng.below(51), @rng.below(3) == 0)
+  work = Work { skill_id, fabric_id, score, help: if is_aided { "hint" } else { "unaided" } }
+
+  path = "/garments/{garment.id}/marks"
+  before = @teacher.get(path)
+  reply = mark(if @rng.below(2) == 0 { copy @teacher } else { admin() }, garment.id, work)
+  after = @teacher.get(path)
+  if @school.needs_date(garment, skill_id) {
+    expect reply.status() == 400 and reply.text_at("field") == "sewn_at"
+    expect after.body == before.body
+
+    latest = @school.marks.last_where(one => one.garment == garment and one.skill_id == skill_id)
+    @seen.add(if latest?.is_withdrawn == true { "refused" } else { "refused after a correction" })
+    return
+  }
+
+  dated = "items.{before.int_at("items.size")}.sewn_at"
+  expect reply.status() == 201 and after.is_time_near(dated, 0s)
+  (id, sewn_at) = (reply.int_at("id"), json.decode<Moment>(after.json_at(dated)))
+  @school.marks.push(model.Mark { id, garment, skill_id, fabric_id, score, is_aided, sewn_at })
+  for other in @school.marks.filter(one => one.is_withdrawn) {
+    if other.garment == garment { @seen.add("another part") }
+    if other.garment.student_id == student.id and other.skill_id == skill_id {
+      @seen.add("another garment")
+    }
+  }
+}
+
+test "through a term, a mark is only dated for the teacher if its part has had none withdrawn" {
+  set_time_limit(120s)
+  seed = each(1..=3)
+  with_server(() => {
+    var term = begin_term(seed)
+    for _ in 0..200 {
+      student = pick(edit term.rng, term.school.students)
+      match term.rng.below(10) {
+        0 => term.begin_garment(student)
+        1..=2 => term.sew_again(student)
+        3..=4 => term.withdraw(student)
+        else => term.mark_undated(student)
+      }
+
+      term.compare(student)
+    }
+
+    for event in ["refused", "refused after a correction", "another part", "another garment"] {
+      expect term.seen.has(event)
+    }
+  })
+}
+
 // ## A term of plans
 
 // The model tries every way to sew, so a student with many garments makes way for another.

@@ -81,6 +81,13 @@ fn School.cell(self, student: Student, skill: Skill) -> Cell {
   Cell { skill_id: skill.id, garments, fabrics, is_mastered }
 }
 
+// ## Marking
+
+// Whether a new mark of this part has to say when it was sewn.
+pub fn School.needs_date(self, garment: Garment, skill_id: Int) -> Bool {
+  @marks.any(mark => mark.garment == garment and mark.skill_id == skill_id and mark.is_withdrawn)
+}
+
 // ## Advancing
 
 pub fn School.has_begun(self, student: Student, pattern_id: Int) -> Bool {
