@@ -18,6 +18,7 @@ None.
 12. No other student sees my plan.
 13. Two entries that have been merged never count as two fabrics, for anyone.
 14. A merge never changes how many garments count toward a skill of mine.
+15. Once a mark of mine is withdrawn, no new mark of that part gets a date that the teacher didn't give.
 
 ## Other rules
 - Two garments of one pattern are different garments.

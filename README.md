@@ -48,7 +48,7 @@ Send a token as `Authorization: Bearer …`. The roles are `student`, `teacher` 
 | `GET /lesson-groups?size=&student_id=` | teacher | Suggests groups of up to `size` (2 to 8, by default 4). Repeat `student_id` to group only those who are present |
 | `POST /garments` | teacher | Begins a garment, or refuses with 409 `not_next` or `skills_missing` |
 | `DELETE /garments/:id` | teacher | Deletes one that has never been marked |
-| `POST /garments/:id/marks` | teacher | Marks a part. `score` is 0 to 100, and `help` is `unaided`, `hint`, `demonstration` or `hands_on`. `note` and `sewn_at` (RFC 3339, by default now) are optional |
+| `POST /garments/:id/marks` | teacher | Marks a part. `score` is 0 to 100, and `help` is `unaided`, `hint`, `demonstration` or `hands_on`. `note` and `sewn_at` (RFC 3339, by default now) are optional, but once that garment's part has a withdrawn mark, leaving out `sewn_at` gets 400 |
 | `POST /marks/:id/withdraw` | teacher | Stops a mistaken mark from counting |
 | `GET /accounts` | teacher | Lists the accounts |
 | `POST /accounts`, `POST /accounts/:id/token`, `DELETE /accounts/:id` | head | Adds an account, replaces its token, or closes it |
@@ -57,6 +57,8 @@ Send a token as `Authorization: Bearer …`. The roles are `student`, `teacher` 
 | `POST /fabrics/:id/merge` | head | Merges that entry `into` the fabric to keep, as in `{"into": 1}`, for good. The entry leaves the list, its name stays taken, and its work counts as the kept fabric's |
 
 Adding something replies with its `id`. Lists and the grid come in pages of up to 100 `items`: pass `next` as `?after=` for more. An optional field with no value is left out. To retry a write safely, send it with an `Idempotency-Key` header.
+
+To correct a mark, withdraw it first, and then mark the part again with the first mark's `sewn_at`, which `GET /garments/:id/marks` shows. The correction then takes its place before any later resewing. Keep to that order: a mark that's entered without `sewn_at` before the withdrawal is still dated now, like any resewing, and so outranks the part's other marks. If that has happened, withdraw it too, and enter it again with the date.
 
 The grid and the lesson groups read every mark of 100 students at a time. That works at 6,000 marks a student, and by 9,000 it runs out of a request's memory, with 507. A plan goes through all of one student's marks for each skill. With 1,200 skills, that works at 60,000 marks, and by 180,000 it runs out of a request's CPU time, with 500.
 
@@ -101,6 +103,7 @@ Only tested:
 - The whole server, against the plain model in src/model.tests. Over three random terms, the grid, a student's progress and the lesson groups are compared after each step, while skills, pass scores, patterns and the date change.
 - The rest of a plan: that each sewing is on a part that its garment has and in a listed fabric, which garments and fabrics are chosen, their order, `is_resewing` and `risks_mark_id`. Over three more terms, plans are compared with the model, which tries every way to sew. Some are then followed on the server, where each sewing has to be needed and only the blocked skills may be left. Staff have to get the same plan as its student does, each time.
 - Merging: that merged entries count as one fabric, that no skill gains or loses a garment, and which names stay taken. Over three more terms, the grid, progress, lesson groups and plans are compared with the model while fabrics are added, merged and deleted. A school of 360,000 marks has its 1,000 entries merged into one.
+- That a mark without `sewn_at` is refused exactly when its part has a withdrawn mark, and is otherwise dated now, over three more terms.
 - That passing on `more_garments` further garments, with any resewing in other fabrics, does master the skill, over generated histories.
 - Who may see and change what, on every route, and that a student's replies are the same with or without another student's garment, mark or withdrawal, and whatever its score. That leaves out how long a reply takes, and the gaps between ids (NOTES.md).
 - Marking, withdrawing, deleting, advancing, planning and merging while others act at the same time, a school of 250 students whose teachers mark at once, and twelve teachers who read the grid and the groups at once, for 100 students with 3,600 marks each.

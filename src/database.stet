@@ -185,5 +185,15 @@ pub Migrations is db.Schema {
       "fabric",
       "old.merged_into is null or new.merged_into is not null",
     ),
+
+    // Marking looks for a part's withdrawn marks. In an index that new marks are also written to,
+    // teachers who mark at once would conflict, and have their transactions run again.
+    db.step(
+      "index_withdrawn_marks",
+      """
+        create index concurrently if not exists withdrawn_mark_by_part
+        on mark (garment_id, skill_id) where withdrawn_at is not null
+        """,
+    ),
   ]
 }

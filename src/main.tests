@@ -1409,6 +1409,16 @@ fn at_once(first: fn() -> Reply, second: fn() -> Reply) -> (Int, Int) {
   simulate(only: [], () => tasks.all(() => first().status(), () => second().status()))
 }
 
+test "an undated mark that races a withdrawal is either saved first or refused" {
+  with_school((sato, aiko) => {
+    id = pass(sato, aiko, cotton, [collar])
+    statuses = at_once(() => mark(sato, id), () => admin().post("/marks/1/withdraw", ""))
+    expect (statuses, sato.get("/garments/{id}/marks").int_at("items.size"))
+      == if statuses.0 == 201 { ((201, 204), 2) } else { ((400, 204), 1) }
+    expect mark(sato, id).text_at("field") == "sewn_at"
+  })
+}
+
 test "of two fabrics that are merged into each other at once, one is kept" {
   with_school((sato, aiko) => {
     for fabric in [cotton, silk] { _ = pass(sato, aiko, fabric, [collar]) }

@@ -69,11 +69,14 @@ fn add_mark(teacher: Teacher, edit tx: Tx, id: Int, new: NewMark) -> Created<Add
   )
 
   now = Clock.now()
-  sewn_at = error.check_field(
+  dated = error.check_field(
     "sewn_at",
-    if_possible(new.sewn_at else now, now),
-    "can't be in the future, or before 1970",
+    new.sewn_at else default_date(teacher, edit tx, garment, part, now),
+    "must be given once this part has a withdrawn mark, since this may be a correction",
   )
+
+  sewn_at =
+    error.check_field("sewn_at", if_possible(dated, now), "can't be in the future, or before 1970")
 
   Created(row.required(tx.execute_one<Added>("""
     insert into {access.all_marks(teacher)} (
@@ -85,6 +88,24 @@ fn add_mark(teacher: Teacher, edit tx: Tx, id: Int, new: NewMark) -> Created<Add
       {access.account_id(teacher)})
     returning id
     """)))
+}
+
+// There's none once the part has a withdrawn mark. Nothing tells a correction from a resewing, and
+// a correction that was dated now would outrank the sewings that came after it.
+fn default_date(
+  teacher: Teacher,
+  edit tx: Tx,
+  garment: Garment,
+  part: Part,
+  now: Moment,
+) -> Moment? {
+  withdrawn = tx.one<Int>("""
+    select id from {access.all_marks(teacher)}
+    where garment_id = {garment.id} and skill_id = {part.skill_id} and withdrawn_at is not null
+    limit 1
+    """)
+
+  if withdrawn is none { now } else { none }
 }
 
 // Work that was dated in the future would stay recent for too long, and outrank its own resewing.
