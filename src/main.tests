@@ -148,6 +148,9 @@ test "a fabric can't be listed again with other spaces inside its name, or a con
   })
 }
 
+// The migrations from when a name's key still had its spaces.
+const early_steps = 11
+
 test "a name that was saved with an older key can't be listed again" {
   // Two of each table's names are already duplicates, and the last of those has today's key.
   saved: Sql = """
@@ -158,7 +161,7 @@ test "a name that was saved with an older key can't be listed again" {
     """
 
   steps = database.Migrations.steps
-  test_db.run(main, steps[..11], autostart: false, inserts: [saved], () => {
+  test_db.run(main, steps[..early_steps], autostart: false, inserts: [saved], () => {
     with db.Pool = db.new_pool(), db.Db = test_db.of_scene() {
       for at, characters in api.inkless().chunks(100).list() {
         key = "カ{characters.map(one => "{one}").join("")}\u{3099}{at}"
@@ -179,6 +182,39 @@ test "a name that was saved with an older key can't be listed again" {
 
     expect admin().get("/skills").int_at("items.size") == 4
     expect admin().put("/skills/1", skill_body("Raw silk")).status() == 204
+  })
+}
+
+test "a fabric that was saved with a twin stays taken once the twin is deleted" {
+  saved: Sql = """
+    insert into fabric (name, name_key) values ('rawsilk', 'rawsilk'), ('raw silk', 'raw silk')
+    """
+
+  test_db.run(main, database.Migrations.steps[..early_steps], inserts: [saved], () => {
+    expect fabric_names() == ["rawsilk", "raw silk"]
+    expect admin().delete("/fabrics/1").status() == 204
+    expect ["raw silk", "rawsilk"].all(name => try_adding_fabric(name).status() == 409)
+    expect admin().delete("/fabrics/2").status() == 204
+    expect try_adding_fabric("raw silk").status() == 201
+  })
+}
+
+test "a skill that was saved with a twin stays taken once the twin is deleted or renamed" {
+  saved: Sql = """
+    insert into skill (name, name_key, garments_needed, fabrics_needed, recent_days)
+      select name, name, 1, 1, 1
+      from unnest(array['blind hem', 'blindhem', 'back seam', 'back  seam']) name
+    """
+
+  test_db.run(main, database.Migrations.steps[..early_steps], inserts: [saved], () => {
+    expect admin().delete("/skills/2").status() == 204
+    expect admin().post("/skills", skill_body("blind hem")).status() == 409
+
+    expect admin().put("/skills/3", skill_body("seam")).status() == 204
+    expect admin().post("/skills", skill_body("back  seam")).status() == 409
+    expect admin().put("/skills/3", skill_body("back seam")).status() == 409
+    expect admin().put("/skills/99", skill_body("back seam")).status() == 404
+    expect admin().put("/skills/4", skill_body("back seam")).status() == 204
   })
 }
 
@@ -1321,7 +1357,7 @@ test "a merged name that was saved with an older key stays taken once its twin i
     insert into fabric (name, name_key) values ('Raw silk', 'raw silk'), ('Raw  silk', 'raw  silk')
     """
 
-  test_db.run(main, database.Migrations.steps[..11], inserts: [saved], () => {
+  test_db.run(main, database.Migrations.steps[..early_steps], inserts: [saved], () => {
     kept = add_fabric("habutai")
     expect merge(2, into: kept).status() == 204 and admin().delete("/fabrics/1").status() == 204
     (reply, usual) = (try_adding_fabric("Raw  silk"), try_adding_fabric("habutai"))
