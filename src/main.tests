@@ -2121,6 +2121,119 @@ test "through a term in which fabrics are merged, the server agrees with the mod
   })
 }
 
+// ## Names from an earlier version
+
+// Each list spells one name, in ways that some earlier version took for different names.
+const spellings: List<List<Text>> = [
+  ["rawsilk", "raw silk", "Raw  silk", "raw\u{200B}silk"],
+  ["blind hem", "blind\them", "ＢＬＩＮＤ ＨＥＭ", "blindhem"],
+  ["大島紬", "大島\u{3000}紬", "大 島 紬"],
+  ["wool", "wo\u{AD}ol"],
+]
+
+// A skill or a fabric. `kept` is its own id, or that of the fabric that it has been merged into.
+data Entry { id: Int, name: Text, kept: Int }
+
+// `path` says whether these are the skills or the fabrics.
+data Register { path: Text, entries: List<Entry>, rng: random.Rng, seen: Set<Text> = Set() }
+
+fn Register.some_name(edit self) -> Text { pick(edit @rng, pick(edit @rng, spellings)) }
+
+fn Register.listed(self) -> List<Entry> { @entries.filter(entry => entry.kept == entry.id) }
+
+fn Register.is_taken(self, name: Text, except: Int? = none) -> Bool {
+  alike = spellings.first_where(ways => ways.has(name)) else panic("it was drawn from these")
+  @entries.any(entry => entry.id != except and alike.has(entry.name))
+}
+
+fn Register.add(edit self) {
+  name = @some_name()
+  reply = if @path == "/skills" {
+    admin().post(@path, skill_body(name))
+  } else {
+    try_adding_fabric(name)
+  }
+
+  expect reply.status() == if @is_taken(name) { 409 } else { 201 }
+  @seen.add("add {reply.status()}")
+  if reply.status() == 201 {
+    @entries.push(Entry { id: reply.int_at("id"), name, kept: reply.int_at("id") })
+  }
+}
+
+fn Register.delete(edit self, id: Int) {
+  expect admin().delete("{@path}/{id}").status() == 204
+  @entries.retain(entry => entry.kept != id)
+}
+
+fn Register.rename(edit self, renamed: Entry) {
+  var name = @some_name()
+  while name == renamed.name { name = @some_name() }
+  status = admin().put("/skills/{renamed.id}", skill_body(name)).status()
+  expect status == if @is_taken(name, except: renamed.id) { 409 } else { 204 }
+  @seen.add("rename {status}")
+  for edit entry in @entries {
+    if entry.id == renamed.id and status == 204 { entry.name = name }
+  }
+}
+
+fn Register.merge(edit self, id: Int) {
+  into = @rng.choice(@listed().filter(entry => entry.id != id))?.id else return
+  expect merge(id, into).status() == 204
+  @seen.add("merge")
+  for edit entry in @entries {
+    if entry.kept == id { entry.kept = into }
+  }
+}
+
+// Saves every spelling, in a random order. Its key is the spelling itself, or has nothing to do
+// with it, since an earlier version's rule could have been anything.
+fn Register.save_old_names(edit self) {
+  var names = spellings.flat_map(ways => copy ways)
+  @rng.shuffle(edit names)
+  with db.Pool = db.new_pool(), db.Db = test_db.of_scene() {
+    for at, name in names {
+      key = if @rng.below(4) > 0 { copy name } else { "key {at}" }
+      db.transaction(tx => {
+        tx.execute("insert into fabric (name, name_key) values ({name}, {key})")
+        tx.execute("""
+          insert into skill (name, name_key, garments_needed, fabrics_needed, recent_days)
+          values ({name}, {key}, 1, 1, 1)
+          """)
+      })
+
+      @entries.push(Entry { id: at + 1, name, kept: at + 1 })
+    }
+  }
+}
+
+test "after an upgrade, a name is refused exactly when it matches another entry's" {
+  (path, seed) = (each("/skills", "/fabrics"), each(1..=4))
+  test_db.run(main, database.Migrations.steps[..early_steps], autostart: false, () => {
+    var register = Register { path, entries: [], rng: random.new(u64(seed)) }
+    register.save_old_names()
+    start([])
+    expect becomes_true(10s, () => admin().get("/me").end is :status(200))
+
+    for _ in 0..120 {
+      listed = register.listed()
+      shown = admin().get(path)
+      expect List.filled_by(shown.int_at("items.size"), at => shown.text_at("items.{at}.name"))
+        == listed.map(entry => copy entry.name)
+
+      match (register.rng.below(6), register.rng.choice(listed)) {
+        (0, some(entry)) => register.delete(entry.id)
+        (1 | 2, some(entry)) if path == "/skills" => register.rename(entry)
+        (1, some(entry)) => register.merge(entry.id)
+        else => register.add()
+      }
+    }
+
+    own: List<Text> = if path == "/skills" { ["rename 204", "rename 409"] } else { ["merge"] }
+    for event in own + ["add 201", "add 409"] { expect register.seen.has(event) }
+  })
+}
+
 // ## Every route
 
 fn with_course(scene: fn()) {
