@@ -19,6 +19,7 @@ None.
 13. Two entries that have been merged never count as two fabrics, for anyone.
 14. A merge never changes how many garments count toward a skill of mine.
 15. Once a mark of mine is withdrawn, no new mark of that part gets a date that the teacher didn't give.
+16. No name is added that matches one already there, whichever version saved it.
 
 ## Other rules
 - Two garments of one pattern are different garments.
@@ -51,7 +52,7 @@ None.
 - A student practices their most widely shared weakness, unless another one gives a lone student company. Someone for whom no partner can be spared gets a group of one, as does the odd one out among pairs. No two students who are left alone share a weakness.
 - A pair is never split up or moved to give a third student company. So a lone student may share a weakness with someone in a pair, and the groups don't always leave the fewest alone.
 - `/lesson-groups` ignores a `student_id` that isn't a current student's.
-- Two skills, or two fabrics, can't have names that differ only in case, character width, spaces or invisible characters. Any such pair that was saved earlier stays, and one of two such skills has to be renamed before it can be changed.
+- Two skills, or two fabrics, can't have names that differ only in case, character width, spaces or invisible characters. Adding such a name, or renaming a skill to one, gets 409. Any such pair that was saved earlier stays, and one of two such skills has to be renamed before it can be changed.
 - Merging one fabric's entry into another applies at once, to old marks too, and can't be undone. Its work is then work in the kept fabric, in the grid, progress, plans, lesson groups and beginning a garment. No garment that was begun is taken back.
 - A merge rewrites no mark. So `/garments/:id/marks` still shows the `fabric_id` that the teacher gave, while progress shows the kept fabric's.
 - A merged entry isn't listed or planned, and a request that names it is refused as for an unknown fabric. Its name stays taken for as long as the kept fabric exists.

@@ -109,5 +109,6 @@ Only tested:
 - Marking, withdrawing, deleting, advancing, planning and merging while others act at the same time, a school of 250 students whose teachers mark at once, and twelve teachers who read the grid and the groups at once, for 100 students with 3,600 marks each.
 - A course of 1,000 patterns, whose 100 students have passed over every other one.
 - Plans where each skill needs 100 garments and 100 fabrics: for 1,200 skills on one pattern, for 1,000 patterns, and for a student with 18,000 marks.
-- That generated requests get no 500, and that a fabric can't be listed again under another case, width or spacing, or with invisible characters, even if it was saved by an earlier version.
+- That generated requests get no 500.
+- That a skill or a fabric can't be listed again under another case, width or spacing, or with invisible characters, even if it was saved by an earlier version. After an upgrade, such names are added, deleted, renamed and merged at random.
 - That groups are even, and that no two students who are left alone share a weakness. Another grouping may sometimes leave fewer alone (NOTES.md).

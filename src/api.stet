@@ -1,4 +1,5 @@
 // What the routes have in common.
+import error
 import json { Json }
 import sql { Row }
 import unicode
@@ -42,6 +43,13 @@ expect name_key(" Silk ") == name_key("silk")
 expect name_key("ｳｰﾙ") == name_key("ウール")
 expect name_key("\u{FEFF} si\u{AD}lk\u{200B}") == name_key("silk")
 expect name_key("raw silk") != name_key("silk")
+
+// A table's unique key isn't enough, since an entry that an earlier version saved may still have
+// that version's key. So this goes by the names themselves.
+pub fn refuse_taken_name(name: Str, others: [Text]) {
+  key = name_key(name)
+  if others.any(other => name_key(other) == key) { fail error.conflict("it already exists") }
+}
 
 // The reply to a request that adds a row.
 pub data Added is Json, Row { id: Int }

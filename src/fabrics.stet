@@ -24,16 +24,10 @@ fn list_fabrics(_: SignedIn<Text>, paging: Paging) -> Page<Fabric> {
 data NewFabric is Json { name: Name }
 
 fn add_fabric(head: Head, edit tx: Tx, new: NewFabric) -> Created<Added> {
-  // The table's unique key would miss a merged entry that still has an older version's key.
-  key = api.name_key(new.name)
-  merged_names =
-    tx.all<Text>("select name from {access.fabric_entries()} where merged_into is not null")
-  if merged_names.any(name => api.name_key(name) == key) {
-    fail error.conflict("it already exists")
-  }
-
+  api.refuse_taken_name(new.name, tx.all<Text>("select name from {access.fabric_entries()}"))
   Created(row.required(tx.execute_one<Added>("""
-    insert into {head.fabrics()} (name, name_key) values ({new.name}, {key}) returning id
+    insert into {head.fabrics()} (name, name_key) values ({new.name}, {api.name_key(new.name)})
+    returning id
     """)))
 }
 

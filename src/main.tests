@@ -1455,6 +1455,24 @@ test "an undated mark that races a withdrawal is either saved first or refused" 
   })
 }
 
+test "of two fabrics that are added under the same name at once, one is refused" {
+  with_course(() => {
+    fabrics = at_once(() => try_adding_fabric("raw silk"), () => try_adding_fabric("rawsilk"))
+    expect fabrics is (201, 409) | (409, 201)
+  })
+}
+
+test "a skill can't be renamed to a name that's added at the same time" {
+  with_course(() => {
+    statuses = at_once(
+      () => admin().put("/skills/{hem}", skill_body("blind hem")),
+      () => admin().post("/skills", skill_body("blindhem")),
+    )
+
+    expect statuses is (204, 409) | (409, 201)
+  })
+}
+
 test "of two fabrics that are merged into each other at once, one is kept" {
   with_school((sato, aiko) => {
     for fabric in [cotton, silk] { _ = pass(sato, aiko, fabric, [collar]) }

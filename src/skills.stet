@@ -1,4 +1,5 @@
 // The skills that the school teaches, and what it takes to master each.
+import error
 import json { Json }
 import server/db { Page, Tx }
 import server/http { Created, SignedIn }
@@ -27,6 +28,7 @@ data NewSkill is Json {
 }
 
 fn add_skill(head: Head, edit tx: Tx, new: NewSkill) -> Created<Added> {
+  api.refuse_taken_name(new.name, tx.all<Text>("select name from {access.skills()}"))
   Created(row.required(tx.execute_one<Added>("""
     insert into {head.skills()} (name, name_key, garments_needed, fabrics_needed, recent_days)
     values (
@@ -38,6 +40,11 @@ fn add_skill(head: Head, edit tx: Tx, new: NewSkill) -> Created<Added> {
 
 // Mastery isn't stored, so the new standard applies at once, to old work too.
 fn replace_skill(head: Head, edit tx: Tx, id: Int, new: NewSkill) {
+  if new.name != error.found(tx.find<Skill>(access.skills(), id)).name {
+    others = tx.all<Text>("select name from {access.skills()} where id <> {id}")
+    api.refuse_taken_name(new.name, others)
+  }
+
   tx.must_change("""
     update {head.skills()}
     set name = {new.name}, name_key = {api.name_key(new.name)},
