@@ -1145,6 +1145,36 @@ test "correcting an old mark doesn't hide a later failure" {
   })
 }
 
+// ## Planning further ahead than a skill lasts
+
+// Returns the sewings on the student's one garment.
+fn sewings_for(student: Person, query: Str) -> Text {
+  reply = student.client.get("/students/{student.id}/plan{query}")
+  expect reply.int_at("garments.size") == 1
+  reply.json_at("garments.0.sewings")
+}
+
+test "a plan says how long to wait before a sewing that wouldn't last until its day" {
+  with_short_course((sato, aiko) => {
+    id = begin(sato, aiko).int_at("id")
+    for (query, waiting) in [
+      ("?days=60", `,"wait_days":30`),
+      ("?days=31", `,"wait_days":1`),
+      ("?days=30", ""),
+      ("", ""),
+    ] {
+      on_collar = `{"skill_id":1,"fabric_id":1,"is_resewing":false` + waiting + "}"
+      on_hem = `{"skill_id":2,"fabric_id":1,"is_resewing":false}`
+      expect sewings_for(aiko, query) == "[{on_collar},{on_hem}]"
+    }
+
+    expect mark(sato, id, Work { skill_id: hem }).int_at("id") == 1
+    expect mark(sato, id, Work { skill_id: collar }).int_at("id") == 2
+    expect sewings_for(aiko, "?days=60")
+      == `[{"skill_id":1,"fabric_id":1,"is_resewing":true,"risks_mark_id":2,"wait_days":30}]`
+  })
+}
+
 // ## Merging fabrics
 
 fn merge(id: Int, into: Int, by: TestClient = admin()) -> Reply {
