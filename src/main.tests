@@ -2007,7 +2007,8 @@ fn Term.compare_plan(edit self, student: model.Student, days: Int) -> model.Plan
   plan
 }
 
-// They begin the new garments today, and pass every sewing on the day that they planned for.
+// They begin the new garments today, and pass each sewing on some day from the end of its wait to
+// the day that they planned for.
 fn Term.follow(edit self, student: model.Student, plan: model.Plan, days: Int) {
   var garments = List<model.Garment>()
   for planned in plan.garments {
@@ -2019,10 +2020,17 @@ fn Term.follow(edit self, student: model.Student, plan: model.Plan, days: Int) {
   move_clock(day * days)
   @today += day * days
   for at, garment in garments {
-    for model.Sewing { skill_id, fabric_id, .. } in plan.garments[at].sewings {
+    for model.Sewing { skill_id, fabric_id, wait_days, .. } in plan.garments[at].sewings {
       // No sewing so far has mastered this skill, so this one can't be spared.
       expect progress_of(@person(student)).weaknesses.has(skill_id)
-      work = Work { skill_id, fabric_id, sewn_at: @today }
+
+      // It's an hour into the day, since time passes between the plan and the last look at it.
+      most_early = days - (wait_days else 0)
+      between = @rng.below(most_early + 1)
+      days_early = pick(edit @rng, [most_early, most_early, between, 0])
+      sewn_at = min(@today - day * days_early + 1h, @today)
+      if wait_days is not none and days_early == most_early { @seen.add("waited just enough") }
+      work = Work { skill_id, fabric_id, sewn_at }
       id = mark(@teacher, garment.id, work).int_at("id")
       @school.marks.push(model.Mark {
         id,
@@ -2031,7 +2039,7 @@ fn Term.follow(edit self, student: model.Student, plan: model.Plan, days: Int) {
         fabric_id,
         score: work.score,
         is_aided: false,
-        sewn_at: @today,
+        sewn_at,
       })
     }
   }
@@ -2085,11 +2093,12 @@ test "through a term, each plan is the model's, and following one leaves only it
 
       days = pick(edit term.rng, [0, 0, 0, 1, 9, 30, 365])
       plan = term.compare_plan(student, days)
-      if days < 30 and term.rng.below(10) == 0 { term.follow(student, plan, days) }
+      if term.rng.below(if days < 30 { 10 } else { 25 }) == 0 { term.follow(student, plan, days) }
     }
 
     for event in [
       "too_few_fabrics", "no_pattern", "new", "optional", "risk", "followed", "followed later",
+      "waited just enough",
     ] {
       expect term.seen.has(event)
     }

@@ -295,7 +295,15 @@ pub fn School.expect_groups(self, groups: [Group], present: [Student], size: Int
 
 pub data Plan is Json { student_id: Int, garments: List<PlannedGarment>, blocked: List<Blocked> }
 pub data PlannedGarment is Json { pattern_id: Int, garment_id: Int?, sewings: List<Sewing> }
-pub data Sewing is Json { skill_id: Int, fabric_id: Int, is_resewing: Bool, risks_mark_id: Int? }
+
+pub data Sewing is Json {
+  skill_id: Int,
+  fabric_id: Int,
+  is_resewing: Bool,
+  risks_mark_id: Int?,
+  wait_days: Int? = none,
+}
+
 pub data Blocked is Json { skill_id: Int, reason: Text }
 
 // A planned garment gets an id above this, so it's newer than any that's begun.
@@ -408,6 +416,10 @@ pub fn School.expect_plan(self, plan: Plan, student: Student, days: Int) {
         risked = @counted(student, skill).first_where(mark => mark.garment == garment)
         (skill.id, @is_resewing(garment, skill), risked?.id)
       })
+
+    expect plan.garments[at].sewings.map(one => one.wait_days) == skills.map(skill => {
+      if days > skill.recent_days { some(days - skill.recent_days) } else { none }
+    })
   }
 
   later.expect_fabrics(plan, student, listed, best_ways)

@@ -13,7 +13,13 @@ pub data Plan is Json { student_id: Int, garments: List<PlannedGarment>, blocked
 // A new garment has no `garment_id`.
 pub data PlannedGarment is Json { pattern_id: Int, garment_id: Int?, sewings: List<Sewing> = [] }
 
-pub data Sewing is Json { skill_id: Int, fabric_id: Int, is_resewing: Bool, risks_mark_id: Int? }
+pub data Sewing is Json {
+  skill_id: Int,
+  fabric_id: Int,
+  is_resewing: Bool,
+  risks_mark_id: Int?,
+  wait_days: Int? = none,
+}
 
 pub data Blocked is Json { skill_id: Int, reason: Reason }
 pub type Reason = too_few_fabrics | no_pattern
@@ -36,6 +42,17 @@ pub fn plan(history: History, supplies: Supplies, today: Syllabus, days: DaysAhe
     if garment.garment_id is none and readiness.has_own_ids(today.course) {
       standing.refusal(today.course, garment.pattern_id) is none
         and standing.next_stage(today.course)?.pattern_id != garment.pattern_id
+    }
+  }
+
+  // No work is wasted by being sewn too soon, and nobody waits longer than they have to.
+  claim if today.skills.all_distinct(skill => skill.id) {
+    every garment in result.garments {
+      every sewing in garment.sewings {
+        every skill in today.skills {
+          if skill.id == sewing.skill_id { is_well_timed(sewing, skill, days) }
+        }
+      }
     }
   }
 
@@ -234,6 +251,13 @@ fn new_garments(take shortages: Map<Int, Int>, stages: [Stage]) -> List<Int> {
 }
 
 // ## Sewings
+
+// Whenever it's passed, it still counts on the day that's planned for exactly if its wait was over.
+spec fn is_well_timed(sewing: Sewing, skill: Skill, days: Int) -> Bool {
+  (if sewing.wait_days is some(wait) { wait > 0 }) and every sewn_on in 0..=days {
+    (days - sewn_on <= skill.recent_days) == (sewn_on >= (sewing.wait_days else 0))
+  }
+}
 
 // Returns the id of each mark that counts, by its garment's id and its skill's.
 fn counting_marks(history: History, syllabus: Syllabus) -> Map<(Int, Int), Int> {
