@@ -13,7 +13,7 @@ None.
 7. A mark is never rewritten or lost. A mistaken one is withdrawn, and stays on record.
 8. Adding a pattern below my furthest step never changes my next pattern, or whether I'm ready for it.
 9. Progress never tells me that I need fewer garments for a skill than I really do, or more.
-10. If I follow my plan and pass every sewing unaided, only its blocked skills are left in my way on the day that I planned for.
+10. If I pass each sewing of my plan unaided, after its `wait_days` and by the day that I planned for, only its blocked skills are in my way on that day.
 11. My plan never has a sewing that I could do without, or a garment that I'd be refused today.
 12. No other student sees my plan.
 13. Two entries that have been merged never count as two fabrics, for anyone.
@@ -41,7 +41,8 @@ None.
 - A pattern below their furthest step that they've never begun is optional, and never their next. They may begin it exactly when every skill that it requires is mastered, and otherwise get 409 `skills_missing`. Beginning it leaves their next pattern as it was.
 - A weakness is an unmastered skill that the next pattern requires, so a student who is ready has none. A student with no pattern above their furthest has no next pattern and isn't `is_ready`. Their weaknesses are the unmastered skills that any pattern exercises, optional ones included.
 - A teacher who asks for a student's plan gets the same one as the student does.
-- A plan is for the student's weaknesses as they'd stand in `days` times 24 hours, with no further work. Its sewings are taken to be recent then, so each has to be sewn within its skill's `recent_days` of that day. Withdrawn marks play no part in it.
+- A plan is for the student's weaknesses as they'd stand in `days` times 24 hours, with no further work. Withdrawn marks play no part in it.
+- `wait_days` is counted in 24 hours from when the plan was asked for. It's only for the sewing, so a new garment can be begun at once. An optional pattern that's open today may not be after the wait.
 - A weakness is short while its `more_garments`, as of that day, exceeds the garments, begun or planned, that have its part and give it no evidence. While any is short, the plan adds a garment of the pattern with parts for the most short weaknesses, and on a tie the highest step. It chooses among the patterns that the student has begun and the optional ones that they may begin today, never their next.
 - A weakness is blocked with `too_few_fabrics` if the school lists fewer fabrics than it needs, and otherwise with `no_pattern` if it's short and none of those patterns has its part. It gets no sewings and causes no new garment.
 - Every other weakness gets the larger of its `more_garments` and `more_fabrics` in sewings. Of the ways to master it with those, the plan takes the fewest changes of fabric, then the fewest resewings, then the newest garments. Planned garments are the newest, in the order chosen, and one that's left with no sewings isn't listed.

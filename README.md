@@ -43,7 +43,7 @@ Send a token as `Authorization: Bearer …`. The roles are `student`, `teacher` 
 | `GET /skills`, `/fabrics`, `/patterns` | student | Lists the course |
 | `GET /garments?student_id=`, `/garments/:id/marks` | student | Lists work |
 | `GET /students/:id/progress` | student | Shows the next pattern, the `weaknesses` in its way, the `more_garments` and `more_fabrics` that each skill needs, and each mark's verdict: `counts`, `aided`, `below_pass`, `too_old` or `resewn` |
-| `GET /students/:id/plan?days=` | student | Plans the fewest `sewings` that master the weaknesses that the student would have in `days` (0 to 365, by default 0). Each of its `garments` has a `pattern_id`, and a `garment_id` unless it's new. A sewing has `skill_id`, `fabric_id` and `is_resewing`, and `risks_mark_id` if failing it would lose a mark that counts. A skill that can't be planned is `blocked`, with the `reason` `too_few_fabrics` or `no_pattern` |
+| `GET /students/:id/plan?days=` | student | Plans the fewest `sewings` that master the weaknesses that the student would have in `days` (0 to 365, by default 0). Each of its `garments` has a `pattern_id`, and a `garment_id` unless it's new. A sewing has `skill_id`, `fabric_id` and `is_resewing`, and `risks_mark_id` if failing it would lose a mark that counts. If `days` exceeds its skill's `recent_days`, it has the difference as `wait_days`: how long to wait before sewing it, so that it still counts on that day. A skill that can't be planned is `blocked`, with the `reason` `too_few_fabrics` or `no_pattern` |
 | `GET /grid` | teacher | Shows each student's skills, and who `is_ready` to advance |
 | `GET /lesson-groups?size=&student_id=` | teacher | Suggests groups of up to `size` (2 to 8, by default 4). Repeat `student_id` to group only those who are present |
 | `POST /garments` | teacher | Begins a garment, or refuses with 409 `not_next` or `skills_missing` |
@@ -80,6 +80,7 @@ Proved, for any rows that the database returns, as long as no two marks, student
 - In progress, each mark's verdict is true of it, and `counts_until` is when it gets too old.
 - `more_fabrics` is `fabrics_needed` less `fabrics`. `more_garments` is the larger of `garments_needed` and `fabrics_needed`, less `garments`. Neither goes below 0, and the skill can't be mastered on fewer further garments.
 - A plan is made from the work that was read for its student, and for the `days` that were asked for. None of its new garments would be refused today, or is their next pattern. That the plan works is checked on every call, as below.
+- A planned sewing that's passed on any day up to the one that's planned for is still recent then exactly if its `wait_days` were over. It has no `wait_days` if it needn't wait.
 - A plan only blocks a skill with `too_few_fabrics` if fewer fabrics were read than the skill needs. It only blocks one with `no_pattern` if there are enough, and the student isn't cleared today for any pattern that has its part, other than their next.
 - No lesson group is empty or over the size that was asked for, and everyone in it has its weakness. Of the students who were read, each one with a weakness is in exactly one, and nobody else is in any.
 
@@ -91,7 +92,7 @@ Where the proofs stop:
 - The rule on saving a garment assumes that `writable_garments`, in src/access.stet, is the only way to write that table. The compiler checks that just two functions call it, one to save a garment and one to delete it. It doesn't check that the file offers no other way, or that the deleting function never adds a garment.
 
 Checked on every call for a plan, which gets 500 if a check fails:
-- Passing each of its sewings unaided, on the day that it's for, would leave just its blocked skills as weaknesses. A sewing that's done more than its skill's `recent_days` before that day won't count by then, and the plan doesn't warn of this.
+- Passing each of its sewings unaided, as soon as its `wait_days` are over, would leave just its blocked skills as weaknesses on the day that it's for.
 - Each weakness that isn't blocked gets as many sewings as the larger of its `more_garments` and `more_fabrics` on that day. No other skill gets any.
 
 Checked by the database, on every write:
@@ -101,7 +102,7 @@ Checked by the database, on every write:
 
 Only tested:
 - The whole server, against the plain model in src/model.tests. Over three random terms, the grid, a student's progress and the lesson groups are compared after each step, while skills, pass scores, patterns and the date change.
-- The rest of a plan: that each sewing is on a part that its garment has and in a listed fabric, which garments and fabrics are chosen, their order, `is_resewing` and `risks_mark_id`. Over three more terms, plans are compared with the model, which tries every way to sew. Some are then followed on the server, where each sewing has to be needed and only the blocked skills may be left. Staff have to get the same plan as its student does, each time.
+- The rest of a plan: that each sewing is on a part that its garment has and in a listed fabric, which garments and fabrics are chosen, their order, `is_resewing` and `risks_mark_id`. Over six more terms, plans are compared with the model, which tries every way to sew. Some are then followed on the server, sewing at the end of the wait, on the day or in between, where each sewing has to be needed and only the blocked skills may be left. Staff have to get the same plan as its student does, each time.
 - Merging: that merged entries count as one fabric, that no skill gains or loses a garment, and which names stay taken. Over three more terms, the grid, progress, lesson groups and plans are compared with the model while fabrics are added, merged and deleted. A school of 360,000 marks has its 1,000 entries merged into one.
 - That a mark without `sewn_at` is refused exactly when its part has a withdrawn mark, and is otherwise dated now, over three more terms.
 - That passing on `more_garments` further garments, with any resewing in other fabrics, does master the skill, over generated histories.

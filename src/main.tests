@@ -2026,8 +2026,7 @@ fn Term.follow(edit self, student: model.Student, plan: model.Plan, days: Int) {
 
       // It's an hour into the day, since time passes between the plan and the last look at it.
       most_early = days - (wait_days else 0)
-      between = @rng.below(most_early + 1)
-      days_early = pick(edit @rng, [most_early, most_early, between, 0])
+      days_early = [most_early, most_early / 2, 0][@school.marks.size % 3]
       sewn_at = min(@today - day * days_early + 1h, @today)
       if wait_days is not none and days_early == most_early { @seen.add("waited just enough") }
       work = Work { skill_id, fabric_id, sewn_at }
@@ -2093,15 +2092,34 @@ test "through a term, each plan is the model's, and following one leaves only it
 
       days = pick(edit term.rng, [0, 0, 0, 1, 9, 30, 365])
       plan = term.compare_plan(student, days)
-      if term.rng.below(if days < 30 { 10 } else { 25 }) == 0 { term.follow(student, plan, days) }
+      if days < 30 and term.rng.below(10) == 0 { term.follow(student, plan, days) }
     }
 
     for event in [
       "too_few_fabrics", "no_pattern", "new", "optional", "risk", "followed", "followed later",
-      "waited just enough",
     ] {
       expect term.seen.has(event)
     }
+  })
+}
+
+test "through a term of plans for far ahead, a student who waits as told wastes no work" {
+  set_time_limit(120s)
+  seed = each(1..=3)
+  with_server(() => {
+    var term = begin_term(seed)
+    for step in 0..60 {
+      student = term.pick_for_plan(step)
+      term.begin_garment(student)
+      term.sew_again(student)
+      if step % 4 == 0 { term.change_skill() }
+
+      lasts = pick(edit term.rng, term.school.skills).recent_days
+      days = pick(edit term.rng, [lasts - 1, lasts, lasts + 1, lasts + 20, 365])
+      term.follow(student, term.compare_plan(student, days), days)
+    }
+
+    expect term.seen.has("waited just enough")
   })
 }
 

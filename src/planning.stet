@@ -18,7 +18,7 @@ pub data Sewing is Json {
   fabric_id: Int,
   is_resewing: Bool,
   risks_mark_id: Int?,
-  wait_days: Int? = none,
+  wait_days: Int?,
 }
 
 pub data Blocked is Json { skill_id: Int, reason: Reason }
@@ -34,7 +34,7 @@ pub data Supplies { garments: List<BegunGarment>, fabrics: List<Int> }
 
 pub fn plan(history: History, supplies: Supplies, today: Syllabus, days: DaysAhead) -> Plan {
   claim result.student_id == history.student.id
-  claim result.clears_the_way(history, Syllabus { ..today, now: today.now + 24h * days })
+  claim result.clears_the_way(history, today.now, Syllabus { ..today, now: today.now + 24h * days })
 
   // No new garment would be refused today, or would move them on.
   spec standing = history.standing(today)
@@ -81,17 +81,18 @@ pub fn plan(history: History, supplies: Supplies, today: Syllabus, days: DaysAhe
   for garment in new { bench.add(garment) }
 
   picks = picking.pick_fabrics(bench.weaknesses.map((_, one) => one.practice()), supplies.fabrics)
-  garments = with_sewings(begun + new, picks, counting_marks(history, today))
+  waits = Map.of(today.skills, skill => (skill.id, wait_for(skill, days)))
+  garments = with_sewings(begun + new, picks, counting_marks(history, today), waits)
   made = Plan { student_id: history.student.id, garments, blocked }
-  if not made.clears_the_way(history, planned_for) { panic("the plan has a mistake") }
+  if not made.clears_the_way(history, today.now, planned_for) { panic("the plan has a mistake") }
   made
 }
 
 // ## Checking a plan
 
 // Whether passing every sewing would leave just the blocked skills, and none could be spared.
-fn Plan.clears_the_way(self, history: History, planned_for: Syllabus) -> Bool {
-  left = @followed(history, planned_for.now).standing(planned_for).weaknesses(planned_for.course)
+fn Plan.clears_the_way(self, history: History, now: Moment, planned_for: Syllabus) -> Bool {
+  left = @followed(history, now).standing(planned_for).weaknesses(planned_for.course)
   if left != @blocked.map(one => one.skill_id) { return false }
 
   var sewings = Map<Int, Int>()
@@ -113,10 +114,11 @@ fn Plan.clears_the_way(self, history: History, planned_for: Syllabus) -> Bool {
   true
 }
 
-// Returns their history once they've begun each garment, and passed each sewing unaided by `day`.
-fn Plan.followed(self, take history: History, day: Moment) -> History {
+// Returns their history once they've begun each garment, and passed each sewing unaided as soon as
+// its wait is over, which is when it has the longest to last.
+fn Plan.followed(self, take history: History, now: Moment) -> History {
   // Another server's clock may have dated a mark a little ahead of this one's.
-  sewn_at = max(day, history.attempts.map(mark => mark.sewn_at).max() else day)
+  latest = history.attempts.map(mark => mark.sewn_at).max() else now
   for at, garment in @garments {
     history.begun.push_unique(garment.pattern_id)
     history.attempts.append(garment.sewings.map(sewing => Attempt {
@@ -127,7 +129,7 @@ fn Plan.followed(self, take history: History, day: Moment) -> History {
       score: 100,
       pass_score: 100,
       help: :unaided,
-      sewn_at,
+      sewn_at: max(now + 24h * (sewing.wait_days else 0), latest),
     }))
   }
 
@@ -259,6 +261,10 @@ spec fn is_well_timed(sewing: Sewing, skill: Skill, days: Int) -> Bool {
   }
 }
 
+fn wait_for(skill: Skill, days: DaysAhead) -> Int? {
+  if days > skill.recent_days { days - skill.recent_days } else { none }
+}
+
 // Returns the id of each mark that counts, by its garment's id and its skill's.
 fn counting_marks(history: History, syllabus: Syllabus) -> Map<(Int, Int), Int> {
   pieces = syllabus.skills.flat_map(skill => {
@@ -268,11 +274,16 @@ fn counting_marks(history: History, syllabus: Syllabus) -> Map<(Int, Int), Int> 
   Map.of(pieces, piece => ((piece.garment_id, piece.skill_id), piece.mark_id))
 }
 
+spec fn has_waits(garment: PlannedGarment, waits: Map<Int, Int?>) -> Bool {
+  every sewing in garment.sewings { waits.get(sewing.skill_id) == some(sewing.wait_days) }
+}
+
 // Leaves out any garment that gets none.
 fn with_sewings(
   take garments: List<PlannedGarment>,
   picks: [Pick],
   counting: Map<(Int, Int), Int>,
+  waits: Map<Int, Int?>,
 ) -> List<PlannedGarment> {
   claim every garment in result {
     any given in old garments {
@@ -280,10 +291,24 @@ fn with_sewings(
     }
   }
 
+  claim if every given in old garments { given.sewings.is_empty() } {
+    every garment in result { has_waits(garment, waits) }
+  }
+
   for Pick { skill_id, part, fabric_id } in picks.sorted_by(pick => pick.skill_id) {
+    invariant if every given in old garments { given.sewings.is_empty() } {
+      every garment in garments { has_waits(garment, waits) }
+    }
+
     edit garment = garments[part.place]
     risks_mark_id = if garment.garment_id is some(id) { counting.get((id, skill_id)) } else { none }
-    garment.sewings.push(Sewing { skill_id, fabric_id, is_resewing: part.is_marked, risks_mark_id })
+    garment.sewings.push(Sewing {
+      skill_id,
+      fabric_id,
+      is_resewing: part.is_marked,
+      risks_mark_id,
+      wait_days: waits[skill_id],
+    })
   }
 
   garments.filter(garment => not garment.sewings.is_empty())
