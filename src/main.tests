@@ -1175,6 +1175,30 @@ test "a plan says how long to wait before a sewing that wouldn't last until its 
   })
 }
 
+// ## Query parameters
+
+fn expect_refused_parameter(client: TestClient, target: Str, name: Str) {
+  reply = client.get(target)
+  expect reply.status() == 400 and reply.text_at("field") == name
+}
+
+test "a misspelled query parameter is refused, once the caller has been let in" {
+  with_short_course((sato, aiko) => {
+    for query in ["day=60", "days=60&day=60"] {
+      expect_refused_parameter(aiko.client, "/students/{aiko.id}/plan?{query}", "day")
+    }
+
+    expect_refused_parameter(sato, "/lesson-groups?student_id[]=2", "student_id[]")
+    expect_refused_parameter(sato, "/garments?student=2", "student")
+    expect_refused_parameter(sato, "/grid?page=2", "page")
+    expect aiko.client.get("/grid?page=2").status() == 403
+    expect anonymous().get("/grid?page=2").status() == 401
+
+    expect sato.get("/garments?student_id=2&limit=1").status() == 200
+    expect sato.get("/lesson-groups?size=2&student_id=2&student_id=3").status() == 200
+  })
+}
+
 // ## Merging fabrics
 
 fn merge(id: Int, into: Int, by: TestClient = admin()) -> Reply {
