@@ -1199,6 +1199,58 @@ test "a misspelled query parameter is refused, once the caller has been let in" 
   })
 }
 
+// The names that a GET takes, by README.md. One that's added later is taken to be a list.
+table parameters_of(route: Str) -> Str {
+  "/me" or "/healthz" or "/students/:id/progress" => ""
+  "/students/:id/plan" => "days"
+  "/lesson-groups"     => "size student_id"
+  "/garments"          => "student_id after limit"
+  else                 => "after limit"
+}
+
+// `after` is empty for a first page.
+fn with_good_value(name: Str) -> Text {
+  if name == "after" { "after=" } else { "{name}=3" }
+}
+
+// This finds each route by itself, including any that's added later.
+test "each route that takes query parameters takes just its own" {
+  with_school((sato, aiko) => {
+    for _ in 0..aiko.id { _ = begin(sato, aiko) }  // so that her id is a garment's too
+    known: List<Text> = ["after", "limit", "days", "size", "student_id"]
+    near_misses = known.flat_map(name => {
+      ["{name}s", "{name}[]", "{name}.0", " {name}", name.upper_ascii(), copy name[1..]]
+    })
+
+    for (method, route) in scenarios.served_routes() {
+      if method != "GET" { continue }
+      (path, own) = (route.replace(":id", "{aiko.id}"), parameters_of(route).words().list())
+      good = own.map(name => with_good_value(name)).join("&")
+      for name in near_misses + ["id", "日数"] + known.filter(name => not own.has(name)) {
+        sent = name.percent_encode()
+        for query in ["{sent}=3", "{sent}", "{good}&{sent}=", "{sent}=3&{good}"] {
+          target = "{path}?{query}"
+          if own.is_empty() {
+            expect sato.get(target).status() == 200
+          } else {
+            expect_refused_parameter(sato, target, name)
+          }
+        }
+      }
+
+      // An escape, or a spare separator, doesn't make another name.
+      for query in ["", good, "&{good}&&", good.replace("i", "%69").replace("d", "%64")] {
+        expect sato.get("{path}?{query}").status() == 200
+      }
+
+      for client in [anonymous(), aiko.client] {
+        status = client.get(path).status()
+        if status is 401 | 403 { expect client.get("{path}?page=2").status() == status }
+      }
+    }
+  })
+}
+
 // ## Merging fabrics
 
 fn merge(id: Int, into: Int, by: TestClient = admin()) -> Reply {
