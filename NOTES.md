@@ -52,6 +52,7 @@ None.
 - `risks_mark_id` names the part's mark that counts today, even if it will have lapsed by the day that's planned for.
 - A student practices their most widely shared weakness, unless another one gives a lone student company. Someone for whom no partner can be spared gets a group of one, as does the odd one out among pairs. No two students who are left alone share a weakness.
 - A pair is never split up or moved to give a third student company. So a lone student may share a weakness with someone in a pair, and the groups don't always leave the fewest alone.
+- An unknown query parameter gets its 400 after any 401 or 403, and before the 404 for a missing student or garment. A route that takes no query parameters ignores any that it's sent.
 - `/lesson-groups` ignores a `student_id` that isn't a current student's.
 - Two skills, or two fabrics, can't have names that differ only in case, character width, spaces or invisible characters. Adding such a name, or renaming a skill to one, gets 409. Any such pair that was saved earlier stays, and one of two such skills has to be renamed before it can be changed.
 - Merging one fabric's entry into another applies at once, to old marks too, and can't be undone. Its work is then work in the kept fabric, in the grid, progress, plans, lesson groups and beginning a garment. No garment that was begun is taken back.

@@ -56,7 +56,7 @@ Send a token as `Authorization: Bearer …`. The roles are `student`, `teacher` 
 | `PUT /skills/:id`, `/patterns/:id` | head | Replaces one, with the same body as its `POST` |
 | `POST /fabrics/:id/merge` | head | Merges that entry `into` the fabric to keep, as in `{"into": 1}`, for good. The entry leaves the list, its name stays taken, and its work counts as the kept fabric's |
 
-Adding something replies with its `id`. Lists and the grid come in pages of up to 100 `items`: pass `next` as `?after=` for more. An optional field with no value is left out. To retry a write safely, send it with an `Idempotency-Key` header.
+Adding something replies with its `id`. Lists and the grid come in pages of up to 100 `items`: pass `next` as `?after=` for more, and `?limit=` for smaller ones. A route that takes query parameters refuses any other with 400, and gives its name as the `field`. An optional field with no value is left out. To retry a write safely, send it with an `Idempotency-Key` header.
 
 To correct a mark, withdraw it first, and then mark the part again with the first mark's `sewn_at`, which `GET /garments/:id/marks` shows. The correction then takes its place before any later resewing. Keep to that order: a mark that's entered without `sewn_at` before the withdrawal is still dated now, like any resewing, and so outranks the part's other marks. If that has happened, withdraw it too, and enter it again with the date.
 
@@ -110,6 +110,6 @@ Only tested:
 - Marking, withdrawing, deleting, advancing, planning and merging while others act at the same time, a school of 250 students whose teachers mark at once, and twelve teachers who read the grid and the groups at once, for 100 students with 3,600 marks each.
 - A course of 1,000 patterns, whose 100 students have passed over every other one.
 - Plans where each skill needs 100 garments and 100 fabrics: for 1,200 skills on one pattern, for 1,000 patterns, and for a student with 18,000 marks.
-- That generated requests get no 500.
+- That generated requests get no 500, and that each route that takes query parameters takes just its own.
 - That a skill or a fabric can't be listed again under another case, width or spacing, or with invisible characters, even if it was saved by an earlier version. After an upgrade, such names are added, deleted, renamed and merged at random.
 - That groups are even, and that no two students who are left alone share a weakness. Another grouping may sometimes leave fewer alone (NOTES.md).

@@ -8,7 +8,7 @@ import server/http { Created, SignedIn }
 import server/row
 import server/verbs { Verbs }
 import ./access { Head, Role, Teacher }
-import ./api { Added, Name, Paging }
+import ./api { Added, Name, Only, Paging }
 
 pub fn add_routes(edit router: http.Router<Text>) {
   router.read("GET /me", show_own_account)
@@ -26,7 +26,7 @@ fn show_own_account(caller: SignedIn<Text>) -> Account {
   error.found(db.one<Account>("select id, name, role, closed_at from {access.own_account(caller)}"))
 }
 
-fn list_accounts(teacher: Teacher, paging: Paging) -> Page<Account> {
+fn list_accounts(teacher: Teacher, _only: Only<Paging>, paging: Paging) -> Page<Account> {
   db.page<Account>(access.all_accounts(teacher), "id", paging.page())
 }
 

@@ -8,7 +8,7 @@ import server/http { Created, SignedIn }
 import server/row
 import server/verbs { Verbs }
 import ./access { Fabric, Head }
-import ./api { Added, Name, Paging }
+import ./api { Added, Name, Only, Paging }
 
 pub fn add_routes(edit router: http.Router<Text>) {
   router.read("GET /fabrics", list_fabrics)
@@ -17,7 +17,7 @@ pub fn add_routes(edit router: http.Router<Text>) {
   router.change("POST /fabrics/:id/merge", merge_fabric)
 }
 
-fn list_fabrics(_: SignedIn<Text>, paging: Paging) -> Page<Fabric> {
+fn list_fabrics(_: SignedIn<Text>, _only: Only<Paging>, paging: Paging) -> Page<Fabric> {
   db.page<Fabric>(access.fabrics(), "id", paging.page())
 }
 

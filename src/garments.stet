@@ -1,5 +1,6 @@
 // A garment is one physical piece, which one student sews from one pattern.
 import error
+import format { Flat }
 import json { Json }
 import sql { Row }
 import server/db { Page, Tx }
@@ -7,7 +8,7 @@ import server/http { Created, MaybeStaff }
 import server/row
 import server/verbs { Verbs }
 import ./access { Pattern, Student, Teacher }
-import ./api { Added, Paging }
+import ./api { Added, Only, Paging }
 import ./readiness { Standing }
 import ./standings
 
@@ -18,12 +19,12 @@ pub fn add_routes(edit router: http.Router<Text>) {
 }
 
 pub data Garment is Json, Row { id: Int, student_id: Int, pattern_id: Int, begun_at: Moment }
-data Filter is http.Query { student_id: Int? = none }
+data Wanted is http.Query { student_id: Int? = none, paging: Flat<Paging> }
 
-fn list_garments(user: MaybeStaff<Text>, filter: Filter, paging: Paging) -> Page<Garment> {
+fn list_garments(user: MaybeStaff<Text>, _only: Only<Wanted>, wanted: Wanted) -> Page<Garment> {
   var rows = access.visible_garments(user)
-  if filter.student_id is some(student_id) { rows = rows.where("student_id = {student_id}") }
-  db.page<Garment>(rows, "id", paging.page())
+  if wanted.student_id is some(student_id) { rows = rows.where("student_id = {student_id}") }
+  db.page<Garment>(rows, "id", wanted.paging.value.page())
 }
 
 data NewGarment is Json { student_id: Int, pattern_id: Int }

@@ -4,7 +4,7 @@ import server/db { Tx }
 import server/http
 import server/verbs { Verbs }
 import ./access { Skill, Student, Teacher }
-import ./api { Paging }
+import ./api { Only, Paging }
 import ./mastery { Cell }
 import ./standings { History, Syllabus }
 
@@ -24,7 +24,7 @@ data GridRow is Json {
   cells: List<Cell>,
 }
 
-fn show_grid(teacher: Teacher, edit tx: Tx, paging: Paging) -> Grid {
+fn show_grid(teacher: Teacher, edit tx: Tx, _only: Only<Paging>, paging: Paging) -> Grid {
   claim if succeeds {
     any standings.load_syllabus returned syllabus {
       any standings.load_histories returned histories {

@@ -6,7 +6,7 @@ import server/verbs { Verbs }
 import ./access { Skill, Student, Teacher }
 import ./grouping { Group, GroupSize, Need }
 import ./standings { Syllabus }
-import ./api
+import ./api { Only }
 
 pub fn add_routes(edit router: http.Router<Text>) {
   router.with(api.long_read, group => group.query("GET /lesson-groups", show_groups))
@@ -21,7 +21,7 @@ data LessonGroup is Json { skill_id: Int, skill: Text, students: List<Student> }
 // The whole school's marks aren't held at once, but only this many students'.
 const batch_size = 100
 
-fn show_groups(teacher: Teacher, edit tx: Tx, wanted: Wanted) -> LessonGroups {
+fn show_groups(teacher: Teacher, edit tx: Tx, _only: Only<Wanted>, wanted: Wanted) -> LessonGroups {
   // The reply is the plan for the needs of the students who were read, in the size that's wanted.
   claim if succeeds {
     any Tx.all<Student> returned students {

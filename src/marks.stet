@@ -7,7 +7,7 @@ import server/http { Created, MaybeStaff }
 import server/row
 import server/verbs { Verbs }
 import ./access { Fabric, Part, Teacher }
-import ./api { Added, Paging }
+import ./api { Added, Only, Paging }
 import ./garments { Garment }
 import ./mastery { Help, Score }
 
@@ -32,7 +32,13 @@ data Mark is Json, Row {
   withdrawn_by: Int?,
 }
 
-fn list_marks(user: MaybeStaff<Text>, edit tx: Tx, id: Int, paging: Paging) -> Page<Mark> {
+fn list_marks(
+  user: MaybeStaff<Text>,
+  edit tx: Tx,
+  id: Int,
+  _only: Only<Paging>,
+  paging: Paging,
+) -> Page<Mark> {
   garment = error.found(tx.find<Garment>(access.visible_garments(user), id))
   tx.page<Mark>(access.visible_marks(user).where("garment_id = {garment.id}"), "id", paging.page())
 }

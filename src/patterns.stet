@@ -7,7 +7,7 @@ import server/http { Created, SignedIn }
 import server/row
 import server/verbs { Verbs }
 import ./access { Head }
-import ./api { Added, Name, Paging }
+import ./api { Added, Name, Only, Paging }
 import ./mastery { Score }
 
 pub fn add_routes(edit router: http.Router<Text>) {
@@ -27,7 +27,7 @@ data PatternView is Json, Row {
   requires: List<Int>,
 }
 
-fn list_patterns(_: SignedIn<Text>, paging: Paging) -> Page<PatternView> {
+fn list_patterns(_: SignedIn<Text>, _only: Only<Paging>, paging: Paging) -> Page<PatternView> {
   rows: sql.Rows<PatternView> = """
     select id, step, name,
       (select coalesce(json_agg(part order by part.skill_id), '[]') from {access.parts()}

@@ -5,7 +5,7 @@ import server/http { MaybeStaff }
 import server/verbs { Verbs }
 import ./access { Student, VisibleWork }
 import ./planning { BegunGarment, DaysAhead, Plan, Supplies }
-import ./api
+import ./api { Only }
 import ./standings
 
 pub fn add_routes(edit router: http.Router<Text>) {
@@ -14,7 +14,13 @@ pub fn add_routes(edit router: http.Router<Text>) {
 
 data Wanted is http.Query { days: DaysAhead = 0 }
 
-fn show_plan(user: MaybeStaff<Text>, edit tx: Tx, id: Int, wanted: Wanted) -> Plan {
+fn show_plan(
+  user: MaybeStaff<Text>,
+  edit tx: Tx,
+  id: Int,
+  _only: Only<Wanted>,
+  wanted: Wanted,
+) -> Plan {
   claim if succeeds {
     any standings.load_syllabus returned syllabus {
       any standings.load_history returned history {

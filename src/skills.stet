@@ -6,7 +6,7 @@ import server/http { Created, SignedIn }
 import server/row
 import server/verbs { Verbs }
 import ./access { Head, Skill }
-import ./api { Added, Name, Paging }
+import ./api { Added, Name, Only, Paging }
 import ./mastery { Days, Needed }
 
 pub fn add_routes(edit router: http.Router<Text>) {
@@ -16,7 +16,7 @@ pub fn add_routes(edit router: http.Router<Text>) {
   router.change("DELETE /skills/:id", delete_skill)
 }
 
-fn list_skills(_: SignedIn<Text>, paging: Paging) -> Page<Skill> {
+fn list_skills(_: SignedIn<Text>, _only: Only<Paging>, paging: Paging) -> Page<Skill> {
   db.page<Skill>(access.skills(), "id", paging.page())
 }
 
