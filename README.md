@@ -60,7 +60,7 @@ Adding something replies with its `id`. Lists and the grid come in pages of up t
 
 To correct a mark, withdraw it first, and then mark the part again with the first mark's `sewn_at`, which `GET /garments/:id/marks` shows. The correction then takes its place before any later resewing. Keep to that order: a mark that's entered without `sewn_at` before the withdrawal is still dated now, like any resewing, and so outranks the part's other marks. If that has happened, withdraw it too, and enter it again with the date.
 
-The grid and the lesson groups read every mark of 100 students at a time. That works at 6,000 marks a student, and by 9,000 it runs out of a request's memory, with 507. A plan goes through all of one student's marks for each skill. With 1,200 skills, that works at 60,000 marks, and by 180,000 it runs out of a request's CPU time, with 500.
+The grid and the lesson groups read every mark of 100 students at a time. That works at 6,000 marks a student, and by 9,000 it runs out of a request's memory, with 507. A plan, a student's progress and beginning a garment go through all of one student's marks for each skill. With 1,200 skills, all three work at 60,000 marks. They run out of a request's CPU time, with 500, by 180,000 marks for a plan, 240,000 for progress and 480,000 for beginning a garment.
 
 ## What's proved, and what's tested
 
@@ -108,6 +108,7 @@ Only tested:
 - That passing on `more_garments` further garments, with any resewing in other fabrics, does master the skill, over generated histories.
 - Who may see and change what, on every route, and that a student's replies are the same with or without another student's garment, mark or withdrawal, and whatever its score. That leaves out how long a reply takes, and the gaps between ids (NOTES.md).
 - Marking, withdrawing, deleting, advancing, planning and merging while others act at the same time, a school of 250 students whose teachers mark at once, and twelve teachers who read the grid and the groups at once, for 100 students with 3,600 marks each.
+- A student with 60,000 marks in a course of 1,200 skills, on every route that judges marks.
 - A course of 1,000 patterns, whose 100 students have passed over every other one.
 - Plans where each skill needs 100 garments and 100 fabrics: for 1,200 skills on one pattern, for 1,000 patterns, and for a student with 18,000 marks.
 - That generated requests get no 500, and that each route that takes query parameters takes just its own.

@@ -8,8 +8,8 @@ import url
 import server/http
 import server/owned
 
-// For a route that judges every mark of many students, which outgrows the default 250 ms of CPU.
-// With a time limit, `cpu` is for each stretch between reads, even when the server is busy.
+// For a route that judges every mark of one student or more, which outgrows the default 250 ms of
+// CPU. With a time limit, `cpu` is for each stretch between reads, even when the server is busy.
 pub const long_read = http.Options { time_limit: 60s, cpu: 3s }
 
 // Reads a list's `after` and `limit` from the query string.

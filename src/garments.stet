@@ -14,7 +14,7 @@ import ./standings
 
 pub fn add_routes(edit router: http.Router<Text>) {
   router.read("GET /garments", list_garments)
-  router.change("POST /garments", begin_garment)
+  router.with(api.long_read, group => group.change("POST /garments", begin_garment))
   router.change("DELETE /garments/:id", delete_garment)
 }
 

@@ -6,11 +6,12 @@ import server/db { Tx }
 import server/http { MaybeStaff }
 import server/verbs { Verbs }
 import ./access { Skill, Student }
+import ./api
 import ./mastery { Attempt, Verdict }
 import ./standings { History, Syllabus }
 
 pub fn add_routes(edit router: http.Router<Text>) {
-  router.query("GET /students/:id/progress", show_progress)
+  router.with(api.long_read, group => group.query("GET /students/:id/progress", show_progress))
 }
 
 data Progress is Json {
