@@ -60,7 +60,7 @@ Adding something replies with its `id`. Lists and the grid come in pages of up t
 
 To correct a mark, withdraw it first, and then mark the part again with the first mark's `sewn_at`, which `GET /garments/:id/marks` shows. The correction then takes its place before any later resewing. Keep to that order: a mark that's entered without `sewn_at` before the withdrawal is still dated now, like any resewing, and so outranks the part's other marks. If that has happened, withdraw it too, and enter it again with the date.
 
-The grid and the lesson groups read every mark of 100 students at a time. That works at 6,000 marks a student, and by 9,000 it runs out of a request's memory, with 507. A plan, a student's progress and beginning a garment go through all of one student's marks for each skill. With 1,200 skills, all three work at 60,000 marks. They run out of a request's CPU time, with 500, by 180,000 marks for a plan, 240,000 for progress and 480,000 for beginning a garment.
+The grid and the lesson groups read every mark of 100 students at a time. That works at 6,000 marks a student, and by 12,000 it runs out of a request's memory, with 507. A plan, a student's progress and beginning a garment read all of one student's marks. With 1,200 skills, all three work at 60,000 marks, which the tests try, and were measured to work at 600,000. A plan runs out of memory by 900,000, with 507. By 1,200,000, so does progress, with 507, and beginning a garment, with 500.
 
 ## What's proved, and what's tested
 

@@ -122,7 +122,9 @@ pub fn evidence(attempts: [Attempt], standard: Standard, now: Moment) -> List<At
     every j in 0..i { result[i].garment_id != result[j].garment_id }
   }
 
-  latest_unaided(attempts, standard.skill_id)
+  // Starting from these shows the prover that other skills' attempts make no difference.
+  own = attempts.filter(attempt => attempt.skill_id == standard.skill_id)
+  latest_unaided(own, standard.skill_id)
     .values()
     .filter(attempt => attempt.passes() and attempt.is_recent(standard, now))
 }
@@ -229,3 +231,23 @@ pub fn Cell.more_garments(self, standard: Standard) -> Size {
 pub fn Cell.more_fabrics(self, standard: Standard) -> Size {
   max(standard.fabrics_needed - @fabrics, 0)
 }
+
+// ## Judging many skills
+
+// One student's attempts, so that judging each skill needn't go through them all.
+pub type BySkill { groups: Map<Int, List<Attempt>> }
+
+pub fn BySkill.new(attempts: [Attempt]) -> BySkill {
+  claim every skill_id: Int {
+    result.at(skill_id) == attempts.filter(attempt => attempt.skill_id == skill_id)
+  }
+
+  // So a skill is judged the same on its own attempts as on them all.
+  claim every skill_id: Int {
+    result.at(skill_id).filter(attempt => attempt.skill_id == skill_id) == result.at(skill_id)
+  }
+
+  BySkill { groups: attempts.group_by(attempt => attempt.skill_id) }
+}
+
+pub fn BySkill.at(self, skill_id: Int) -> [Attempt] { @groups.get(skill_id) else [] }

@@ -3,7 +3,7 @@ import json { Json }
 import sql { Row }
 import ./access { Skill }
 import ./choosing { Part }
-import ./mastery { Attempt, Cell, Standard }
+import ./mastery { Attempt, BySkill, Cell, Standard }
 import ./picking { Pick, Practice }
 import ./readiness { Stage }
 import ./standings { History, Syllabus }
@@ -68,9 +68,10 @@ pub fn plan(history: History, supplies: Supplies, today: Syllabus, days: DaysAhe
   weak = history.standing(planned_for).weaknesses(today.course)
   skills = today.skills.filter(skill => weak.has(skill.id))
   blocked = blocked_among(skills, supplies.fabrics, stages)
+  attempts = BySkill(history.attempts)
   weaknesses = skills
     .filter(skill => not blocked.any(one => one.skill_id == skill.id))
-    .map(skill => Weakness(standings.standard_of(skill), history.attempts, planned_for.now))
+    .map(skill => Weakness(standings.standard_of(skill), attempts.at(skill.id), planned_for.now))
 
   var bench = Bench.new(weaknesses, history.attempts, stages)
   begun =
@@ -82,7 +83,7 @@ pub fn plan(history: History, supplies: Supplies, today: Syllabus, days: DaysAhe
 
   picks = picking.pick_fabrics(bench.weaknesses.map((_, one) => one.practice()), supplies.fabrics)
   waits = Map.of(today.skills, skill => (skill.id, wait_for(skill, days)))
-  garments = with_sewings(begun + new, picks, counting_marks(history, today), waits)
+  garments = with_sewings(begun + new, picks, counting_marks(attempts, today), waits)
   made = Plan { student_id: history.student.id, garments, blocked }
   if not made.clears_the_way(history, today.now, planned_for) { panic("the plan has a mistake") }
   made
@@ -266,9 +267,9 @@ fn wait_for(skill: Skill, days: DaysAhead) -> Int? {
 }
 
 // Returns the id of each mark that counts, by its garment's id and its skill's.
-fn counting_marks(history: History, syllabus: Syllabus) -> Map<(Int, Int), Int> {
+fn counting_marks(attempts: BySkill, syllabus: Syllabus) -> Map<(Int, Int), Int> {
   pieces = syllabus.skills.flat_map(skill => {
-    mastery.evidence(history.attempts, standings.standard_of(skill), syllabus.now)
+    mastery.evidence(attempts.at(skill.id), standings.standard_of(skill), syllabus.now)
   })
 
   Map.of(pieces, piece => ((piece.garment_id, piece.skill_id), piece.mark_id))

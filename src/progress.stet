@@ -83,6 +83,7 @@ fn progress_of(history: History, syllabus: Syllabus) -> Progress {
     == (result.next_pattern is some(next) and judged.refusal(syllabus.course, next.id) is none)
 
   standing = history.standing(syllabus)
+  attempts = mastery.BySkill(history.attempts)
   Progress {
     student_id: history.student.id,
     name: history.student.name,
@@ -91,7 +92,9 @@ fn progress_of(history: History, syllabus: Syllabus) -> Progress {
     }),
     is_ready: standing.is_ready(syllabus.course),
     weaknesses: standing.weaknesses(syllabus.course),
-    skills: syllabus.skills.map(skill => skill_progress(skill, history.attempts, syllabus.now)),
+    skills: syllabus.skills.map(
+      skill => skill_progress(skill, attempts.at(skill.id), syllabus.now)
+    ),
   }
 }
 

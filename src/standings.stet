@@ -139,6 +139,10 @@ pub fn History.standing(self, syllabus: Syllabus) -> Standing {
     }
   }
 
-  cells = syllabus.skills.map(skill => mastery.assess(@attempts, standard_of(skill), syllabus.now))
+  attempts = mastery.BySkill(@attempts)
+  cells = syllabus.skills.map(skill => {
+    mastery.assess(attempts.at(skill.id), standard_of(skill), syllabus.now)
+  })
+
   Standing { begun: @begun, cells }
 }
