@@ -44,19 +44,20 @@ None.
 - A plan is for the student's weaknesses as they'd stand in `days` times 24 hours, with no further work. Withdrawn marks play no part in it.
 - `wait_days` is counted in 24 hours from when the plan was asked for. It's only for the sewing, so a new garment can be begun at once. An optional pattern that's open today may not be after the wait.
 - A weakness is short while its `more_garments`, as of that day, exceeds the garments, begun or planned, that have its part and give it no evidence. While any is short, the plan adds a garment of the pattern with parts for the most short weaknesses, and on a tie the highest step. It chooses among the patterns that the student has begun and the optional ones that they may begin today, never their next.
-- A weakness is blocked with `too_few_fabrics` if the school lists fewer fabrics than it needs, and otherwise with `no_pattern` if it's short and none of those patterns has its part. It gets no sewings and causes no new garment.
+- A weakness is blocked with `too_few_fabrics` if the school lists fewer fabrics than it needs, and otherwise with `no_pattern` if it's short and none of those patterns has its part. It gets no sewings and causes no new garment. Nor does the plan go after a skill that would open an optional pattern with its part.
 - Every other weakness gets the larger of its `more_garments` and `more_fabrics` in sewings. Of the ways to master it with those, the plan takes the fewest changes of fabric, then the fewest resewings, then the newest garments. Planned garments are the newest, in the order chosen, and one that's left with no sewings isn't listed.
 - A part's own fabric is that of its latest mark, or else of its garment's earliest, aided or not, and any other is a change. Latest and earliest go by `sewn_at`, and then by the order of marking.
 - A garment with no marks takes any fabric without a change, and its sewings share one if one would do for them all, given the rest of the plan. Of equally good fabrics, the plan takes the lowest id.
 - Where it's still a tie, the part whose own fabric has the highest id is the one to change, and then the newest. Garments with no marks get their fabrics in the order listed, and then the parts that change do.
 - `risks_mark_id` names the part's mark that counts today, even if it will have lapsed by the day that's planned for.
 - A student practices their most widely shared weakness, unless another one gives a lone student company. Someone for whom no partner can be spared gets a group of one, as does the odd one out among pairs. No two students who are left alone share a weakness.
-- A pair is never split up or moved to give a third student company. So a lone student may share a weakness with someone in a pair, and the groups don't always leave the fewest alone.
+- If just two students practice a skill, neither is moved to give a third company. So a lone student may share a weakness with one of them, and the groups don't always leave the fewest alone.
+- If more practice it, one of them may be moved, even if that splits a pair. With a `size` of 2, that can leave someone else alone instead.
 - An unknown query parameter gets its 400 after any 401 or 403, and before the 404 for a missing student or garment. A route that takes no query parameters ignores any that it's sent.
 - `/lesson-groups` ignores a `student_id` that isn't a current student's.
 - Two skills, or two fabrics, can't have names that differ only in case, character width, spaces or invisible characters. Adding such a name, or renaming a skill to one, gets 409. Any such pair that was saved earlier stays, and one of two such skills has to be renamed before it can be changed.
 - Merging one fabric's entry into another applies at once, to old marks too, and can't be undone. Its work is then work in the kept fabric, in the grid, progress, plans, lesson groups and beginning a garment. No garment that was begun is taken back.
-- A merge rewrites no mark. So `/garments/:id/marks` still shows the `fabric_id` that the teacher gave, while progress shows the kept fabric's.
+- A merge rewrites no mark. So `/garments/:id/marks` still shows the `fabric_id` that the teacher gave, while progress shows the kept fabric's. No route gives a merged entry's name.
 - A merged entry isn't listed or planned, and a request that names it is refused as for an unknown fabric. Its name stays taken for as long as the kept fabric exists.
 - A kept fabric that's merged into a third takes along all that was merged into it.
 - A kept fabric can't be deleted if any mark, even a withdrawn one, names it or an entry that was merged into it. Otherwise deleting it frees all of their names.
@@ -64,6 +65,8 @@ None.
 - A name needs at least one visible character.
 - A part that has been marked can't be dropped from its pattern. A pattern that names an unknown skill gets 409.
 - A closed account can't sign in or be reopened, though a request that it had just sent may still finish. Its student leaves the grid and the groups, and has no progress page or plan, but teachers still see their garments and marks. The first head's account can't be closed.
+- A closed account's work can't be moved to a new one, and no account can be renamed.
+- A head can replace the token of any account but the first head's, and so act in that person's name.
 - Closing a head's account doesn't end the tokens that they issued. A head sees each token that they issue, so replace those when one leaves on bad terms.
 - Garments and marks are numbered in order, so the gaps between a student's own ids show how many were added for others, though not for whom or with what score.
 - Any teacher may mark any student's work, and withdraw any mark.

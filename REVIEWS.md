@@ -1,5 +1,7 @@
 # Reviews
 
+Nothing below is still open. Each point has been fixed, or settled by the owner as NOTES.md has it.
+
 ## 2027-01-07, at be95d1d (after fabrics could be merged)
 
 **No bug found.** All of this was sent to the built server, on Postgres 15:

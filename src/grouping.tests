@@ -29,6 +29,12 @@ test "among pairs, two odd ones out who share a weakness are paired" {
     == [(1, [0, 1]), (1, [2, 3]), (2, [4, 5]), (2, [6, 7])]
 }
 
+test "a pair can be split to give a lone student company, unless it's all of its lesson" {
+  expect planned([[2, 1], [2], [2], [2]], size: 2) == [(2, [0, 1]), (2, [2, 3])]
+  expect planned([[2, 1], [2], [2], [2], [1]], size: 2) == [(1, [0, 4]), (2, [1, 2]), (2, [3])]
+  expect planned([[1], [2, 1], [2, 3], [3]], size: 2) == [(1, [0]), (2, [1, 2]), (3, [3])]
+}
+
 test "a class is split into the fewest groups, as evenly as can be" {
   (students, size) = (each(1..40), each(2..=8))
   sizes = planned(List.filled(students, [1]), size).map(group => group.1.size)
