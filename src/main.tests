@@ -1,5 +1,5 @@
 // These tests run the real server beside an empty database, on a simulated network and clock.
-import json { Json }
+import json
 import keys { FakeKeys }
 import random
 import sql
@@ -8,36 +8,31 @@ import server/access_test { Customer }
 import server/db { Schema }
 import server/request_search
 import server/scenarios {
-  Reply, TestClient, anonymous, as_user, becomes_true, day, kill, move_clock, start, wait,
+  Reply, TestClient, anonymous, becomes_true, day, kill, move_clock, start, wait,
 }
 import server/test_db
 import server/two_worlds
 import ./api
+import ./calls {
+  Person, Work, add_fabric, add_pattern, add_person, add_skill, admin, at_once, begin, collar,
+  collar_counts, cotton, expect_plan, fabric_names, mark, merge, on_yukata, pass, pattern_body,
+  plan_of, progress_of, resewing, sewing, skill_body, tally, try_adding_fabric, with_token, yukata,
+}
 import ./model
+import ./usual_school {
+  add_course, add_student_with, awase, hem, hitoe, lining, silk, with_course, with_school,
+  with_short_course,
+}
 
 with scenarios
 
-const admin_token: Str = "the admin's token for tests"
+pub const admin_token: Str = "the admin's token for tests"
 
 // The test database accepts any client, so its password is empty.
 with Keys, KeyChecks =
   FakeKeys.with_keys([("DATABASE_URL", "".bytes), ("ADMIN_TOKEN", admin_token.bytes)])
 
-fn with_server(scene: fn()) { test_db.run(main, database.Migrations.steps, scene) }
-
-fn with_token(name: Str, token: Str) -> TestClient {
-  as_user(name).with_header("authorization", "Bearer {token}")
-}
-
-fn admin() -> TestClient { with_token("admin", admin_token) }
-
-data Person { id: Int, client: TestClient }
-
-fn add_person(name: Str, role: Str) -> Person {
-  body = json.object().put("name", name).put("role", role).finish()
-  id = admin().post("/accounts", body).int_at("id")
-  Person { id, client: with_token(name, admin().post("/accounts/{id}/token", "").text_at("token")) }
-}
+pub fn with_server(scene: fn()) { test_db.run(main, database.Migrations.steps, scene) }
 
 // ## Accounts
 
@@ -85,23 +80,6 @@ test "the admin's account can't be closed or given a second token" {
 }
 
 // ## Skills and fabrics
-
-fn skill_body(name: Str, garments: Int = 2, fabrics: Int = 2, days: Int = 90) -> Text {
-  json.object()
-    .put("name", name)
-    .put("garments_needed", garments)
-    .put("fabrics_needed", fabrics)
-    .put("recent_days", days)
-    .finish()
-}
-
-fn add_skill(name: Str) -> Int { admin().post("/skills", skill_body(name)).int_at("id") }
-
-fn try_adding_fabric(name: Str) -> Reply {
-  admin().post("/fabrics", json.object().put("name", name).finish())
-}
-
-fn add_fabric(name: Str) -> Int { try_adding_fabric(name).int_at("id") }
 
 test "a head sets the skills, and everyone reads them" {
   with_server(() => {
@@ -236,46 +214,6 @@ test "nothing can be given a name that's invisible" {
 
 // ## Patterns
 
-// The ids that `add_course` gives out.
-const collar = 1
-const hem = 2
-const lining = 3
-const cotton = 1
-const silk = 2
-const yukata = 1
-const hitoe = 2
-const awase = 3
-
-fn pattern_body(
-  step: Int,
-  name: Str,
-  skills: [Int],
-  requires: [Int],
-  pass_score: Int = 70,
-) -> Text {
-  parts =
-    skills.map(id => "\{\"skill_id\":{id},\"name\":\"part {id}\",\"pass_score\":{pass_score}}")
-  json.object()
-    .put("step", step)
-    .put("name", name)
-    .raw("parts", "[{parts.join(",")}]")
-    .put("requires", requires)
-    .finish()
-}
-
-// Each skill needs two garments and two fabrics in the last 90 days.
-fn add_course() {
-  expect ["collar", "hem", "lining"].map(add_skill) == [collar, hem, lining]
-  expect ["cotton", "silk"].map(add_fabric) == [cotton, silk]
-  bodies = [
-    pattern_body(10, "yukata", [collar, hem], requires: []),
-    pattern_body(20, "hitoe", [collar, hem], requires: [collar, hem], pass_score: 80),
-    pattern_body(30, "awase", [collar, hem, lining], requires: [collar], pass_score: 80),
-  ]
-
-  expect bodies.map(body => admin().post("/patterns", body).int_at("id")) == [yukata, hitoe, awase]
-}
-
 test "a head edits the course, which is listed in order" {
   with_server(() => {
     add_course()
@@ -331,21 +269,6 @@ test "no change leaves a pattern requiring a skill that can't be learned before 
 
 // ## Garments
 
-// Runs a scene with the course, a teacher and a student.
-fn with_school(scene: fn(TestClient, Person)) {
-  with_server(() => {
-    add_course()
-    scene(add_person("sato", "teacher").client, add_person("aiko", "student"))
-  })
-}
-
-fn begin(by: TestClient, student: Person, pattern_id: Int = yukata) -> Reply {
-  by.post(
-    "/garments",
-    json.object().put("student_id", student.id).put("pattern_id", pattern_id).finish(),
-  )
-}
-
 test "a teacher begins a garment, and no other student sees it" {
   with_school((sato, aiko) => {
     ben = add_person("ben", "student")
@@ -372,21 +295,6 @@ test "a garment needs a current student and a known pattern" {
 }
 
 // ## Marks
-
-// By default, a collar that passes unaided.
-data Work is Json {
-  skill_id: Int = collar,
-  fabric_id: Int = cotton,
-  score: Int = 90,
-  minutes: Int = 45,
-  help: Text = "unaided",
-  note: Text = "",
-  sewn_at: Moment? = none,
-}
-
-fn mark(by: TestClient, garment_id: Int, work: Work = Work {}) -> Reply {
-  by.post("/garments/{garment_id}/marks", json.encode(work))
-}
 
 test "a teacher marks a part, and only its student can read the mark" {
   with_school((sato, aiko) => {
@@ -540,22 +448,6 @@ test "a retry doesn't mark twice, even if a reply is lost" {
 }
 
 // ## The grid
-
-// Has the student sew a new yukata, and pass these skills unaided on it. Returns the garment's id.
-fn pass(teacher: TestClient, student: Person, fabric_id: Int, skills: [Int]) -> Int {
-  id = begin(teacher, student).int_at("id")
-  for skill_id in skills {
-    expect mark(teacher, id, Work { skill_id, fabric_id }).status() == 201
-  }
-
-  id
-}
-
-// Returns the garments and the fabrics that the first student's collars have.
-fn collar_counts(teacher: TestClient) -> (Int, Int) {
-  reply = teacher.get("/grid")
-  (reply.int_at("items.0.cells.0.garments"), reply.int_at("items.0.cells.0.fabrics"))
-}
 
 test "the grid pools each student's garments by skill" {
   with_school((sato, aiko) => {
@@ -742,13 +634,6 @@ test "a student is judged by the numbers that the school set for the skill" {
 
 // ## Lesson groups
 
-// Adds a student who has begun a yukata, and mastered these skills.
-fn add_student_with(teacher: TestClient, name: Str, mastered: [Int]) -> Person {
-  student = add_person(name, "student")
-  for fabric in [cotton, silk] { _ = pass(teacher, student, fabric, mastered) }
-  student
-}
-
 test "teachers get groups that share a weakness, without those who are ready" {
   with_school((sato, aiko) => {
     for name in ["ben", "chie", "dai"] { _ = add_student_with(sato, name, mastered: [collar]) }
@@ -804,10 +689,6 @@ const wool = 3
 
 data Seniors { teacher: TestClient, aiko: Person, ben: Person, chie: Person, dai: Person }
 
-fn add_pattern(step: Int, name: Str, skills: [Int], requires: [Int]) -> Int {
-  admin().post("/patterns", pattern_body(step, name, skills, requires)).int_at("id")
-}
-
 // Aiko, Ben and Chie have each sewn a cotton and a wool yukata, and begun a hitoe. Every part
 // passed, but for Ben's and Chie's sleeves. Dai has begun nothing.
 fn add_seniors() -> Seniors {
@@ -839,10 +720,6 @@ fn add_seniors() -> Seniors {
   Seniors { teacher, aiko: seniors[0], ben: seniors[1], chie: seniors[2], dai }
 }
 
-fn progress_of(student: Person) -> model.Progress {
-  json.decode_strict<model.Progress>(student.client.get("/students/{student.id}/progress").body)
-}
-
 // Progress and the grid both have to say this of the student.
 fn Seniors.expect_row(self, student: Person, next: Int?, is_ready: Bool, weaknesses: [Int]) {
   shown = progress_of(student)
@@ -858,13 +735,6 @@ fn Seniors.expect_row(self, student: Person, next: Int?, is_ready: Bool, weaknes
 fn Seniors.expect_refusal(self, student: Person, pattern_id: Int, code: Str) {
   reply = begin(@teacher, student, pattern_id)
   expect reply.status() == 409 and reply.text_at("code") == code
-}
-
-// Returns the garments and fabrics that the student has for a skill, and then how many more of
-// each.
-fn tally(student: Person, skill_id: Int) -> (Int, Int, Int, Int) {
-  skill = progress_of(student).skills[skill_id - 1]
-  (skill.garments, skill.fabrics, skill.more_garments, skill.more_fabrics)
 }
 
 test "senior students keep their place as the course changes, and see what's really left" {
@@ -920,30 +790,6 @@ test "senior students keep their place as the course changes, and see what's rea
 }
 
 // ## A student's plan
-
-// Staff can read everyone's work, and still have to get the plan that the student does.
-fn plan_of(student: Person, query: Str = "") -> model.Plan {
-  path = "/students/{student.id}/plan{query}"
-  own = student.client.get(path).body
-  expect admin().get(path).body == own
-  json.decode_strict<model.Plan>(own)
-}
-
-fn expect_plan(student: Person, garments: [model.PlannedGarment], blocked: [model.Blocked] = []) {
-  expect plan_of(student) == model.Plan { student_id: student.id, garments, blocked }
-}
-
-fn on_yukata(garment_id: Int?, sewings: [model.Sewing]) -> model.PlannedGarment {
-  model.PlannedGarment { pattern_id: yukata, garment_id, sewings }
-}
-
-fn sewing(skill_id: Int, fabric_id: Int) -> model.Sewing {
-  model.Sewing { skill_id, fabric_id, is_resewing: false, risks_mark_id: none }
-}
-
-fn resewing(skill_id: Int, fabric_id: Int, risks_mark_id: Int? = none) -> model.Sewing {
-  model.Sewing { skill_id, fabric_id, is_resewing: true, risks_mark_id }
-}
 
 // A school with just a yukata and a hitoe, which both have a collar and a sleeve.
 data Workroom { teacher: TestClient, sleeve: Int, wool: Int, silk: Int }
@@ -1102,21 +948,6 @@ test "a plan leaves out the id of a new garment, and of a mark that isn't at ris
 
 // ## Correcting a mark
 
-// Runs a scene with a teacher and a student. One garment masters a skill, for 30 days if it's the
-// collar and for 365 if it's the hem, and a hitoe requires both.
-fn with_short_course(scene: fn(TestClient, Person)) {
-  with_server(() => {
-    skills = [("collar", 30), ("hem", 365)].map(((name, days)) => {
-      admin().post("/skills", skill_body(name, garments: 1, fabrics: 1, days: days)).int_at("id")
-    })
-
-    expect skills == [collar, hem] and add_fabric("cotton") == cotton
-    expect add_pattern(10, "yukata", skills, requires: []) == yukata
-    expect add_pattern(20, "hitoe", skills, requires: skills) == hitoe
-    scene(add_person("sato", "teacher").client, add_person("student", "student"))
-  })
-}
-
 test "correcting an old mark doesn't hide a later failure" {
   with_short_course((sato, ben) => {
     (id, first_sewn) = (begin(sato, ben).int_at("id"), Clock.now() - day * 10)
@@ -1252,15 +1083,6 @@ test "each route that takes query parameters takes just its own" {
 }
 
 // ## Merging fabrics
-
-fn merge(id: Int, into: Int, by: TestClient = admin()) -> Reply {
-  by.post("/fabrics/{id}/merge", json.object().put("into", into).finish())
-}
-
-fn fabric_names() -> List<Text> {
-  reply = admin().get("/fabrics")
-  List.filled_by(reply.int_at("items.size"), at => reply.text_at("items.{at}.name"))
-}
 
 // The ids that `add_cotton_school` gives out, beside `cotton` and `wool`.
 const momen = 2
@@ -1544,11 +1366,6 @@ test "a mark isn't lost to a garment or a part that's deleted at the same time" 
 
     expect collar_counts(sato) == if is_marked { (1, 1) } else { (0, 0) }
   })
-}
-
-// Returns both statuses.
-fn at_once(first: fn() -> Reply, second: fn() -> Reply) -> (Int, Int) {
-  simulate(only: [], () => tasks.all(() => first().status(), () => second().status()))
 }
 
 test "an undated mark that races a withdrawal is either saved first or refused" {
@@ -2386,13 +2203,6 @@ test "after an upgrade, a name is refused exactly when it matches another entry'
 }
 
 // ## Every route
-
-fn with_course(scene: fn()) {
-  with_server(() => {
-    add_course()
-    scene()
-  })
-}
 
 fn set_up_student(name: Str) -> Customer {
   (student, teacher) =
