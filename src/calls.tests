@@ -1,7 +1,10 @@
 // The requests that tests of the whole server send, whichever school they set up.
 import json { Json }
+import sql
 import tasks
+import server/db
 import server/scenarios { Reply, TestClient, as_user }
+import server/test_db
 import ./main { admin_token }
 import ./model
 
@@ -130,10 +133,10 @@ pub fn tally(student: Person, skill_id: Int) -> (Int, Int, Int, Int) {
 }
 
 // Staff can read everyone's work, and still have to get the plan that the student does.
-pub fn plan_of(student: Person, query: Str = "") -> model.Plan {
+pub fn plan_of(teacher: TestClient, student: Person, query: Str = "") -> model.Plan {
   path = "/students/{student.id}/plan{query}"
   own = student.client.get(path).body
-  expect admin().get(path).body == own
+  expect teacher.get(path).body == own and admin().get(path).body == own
   json.decode_strict<model.Plan>(own)
 }
 
@@ -150,16 +153,28 @@ pub fn resewing(skill_id: Int, fabric_id: Int, risks_mark_id: Int? = none) -> mo
 }
 
 pub fn expect_plan(
+  teacher: TestClient,
   student: Person,
   garments: [model.PlannedGarment],
   blocked: [model.Blocked] = [],
 ) {
-  expect plan_of(student) == model.Plan { student_id: student.id, garments, blocked }
+  expect plan_of(teacher, student) == model.Plan { student_id: student.id, garments, blocked }
 }
 
 // ## Calls at the same time
 
-// Returns both statuses.
+// Returns both statuses. A test that calls this runs many times, with the calls in another order.
 pub fn at_once(first: fn() -> Reply, second: fn() -> Reply) -> (Int, Int) {
   simulate(only: [], () => tasks.all(() => first().status(), () => second().status()))
+}
+
+// ## Going around the server
+
+// Sends a change straight to the database, and returns why it was refused, if it was.
+pub fn database_refusal(change: sql.Statement) -> Text {
+  with db.Pool = db.new_pool(), db.Db = test_db.of_scene() {
+    db.transaction(tx => tx.must_change(change)) catch e { return "{e}" }
+  }
+
+  ""
 }

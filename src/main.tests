@@ -15,8 +15,9 @@ import server/two_worlds
 import ./api
 import ./calls {
   Person, Work, add_fabric, add_pattern, add_person, add_skill, admin, at_once, begin, collar,
-  collar_counts, cotton, expect_plan, fabric_names, mark, merge, on_yukata, pass, pattern_body,
-  plan_of, progress_of, resewing, sewing, skill_body, tally, try_adding_fabric, with_token, yukata,
+  collar_counts, cotton, database_refusal, expect_plan, fabric_names, mark, merge, on_yukata, pass,
+  pattern_body, plan_of, progress_of, resewing, sewing, skill_body, tally, try_adding_fabric,
+  with_token, yukata,
 }
 import ./model
 import ./usual_school {
@@ -403,24 +404,20 @@ test "the database refuses a withdrawal that changes anything else about the mar
         order by ordinal_position
         """)
       expect changes.map(change => copy change.0) == columns
-      for (_, change) in changes { expect refusal_of(change).contains("mark_is_only_withdrawn") }
-
-      expect refusal_of("score = score") == ""
     }
+
+    for (_, change) in changes {
+      expect database_refusal(withdrawal_with(change)).contains("mark_is_only_withdrawn")
+    }
+
+    expect database_refusal(withdrawal_with("score = score")) == ""
   })
 }
 
 type MarkChange {}
 
-// Withdraws the first mark with this change, and returns why that was refused, if it was.
-fn refusal_of(change: sql.Fragment<MarkChange>) -> Text {
-  db.transaction(tx => {
-    tx.must_change("update mark set withdrawn_at = now(), withdrawn_by = 1, {change} where id = 1")
-  }) catch e {
-    return "{e}"
-  }
-
-  ""
+fn withdrawal_with(change: sql.Fragment<MarkChange>) -> sql.Statement {
+  "update mark set withdrawn_at = now(), withdrawn_by = 1, {change} where id = 1"
 }
 
 test "a mark keeps all that the teacher said of it, and when" {
@@ -603,18 +600,12 @@ test "a student's progress is shown to teachers, and to no other student" {
   })
 }
 
-// Returns how many more garments and fabrics the student is told that their collars need.
-fn collar_shortfall(student: Person) -> (Int, Int) {
-  reply = student.client.get("/students/{student.id}/progress")
-  (reply.int_at("skills.0.more_garments"), reply.int_at("skills.0.more_fabrics"))
-}
-
 test "a student is judged by the numbers that the school set for the skill" {
   with_school((sato, aiko) => {
     expect admin().put("/skills/{collar}", skill_body("collar", 3, 2, 30)).status() == 204
-    expect collar_shortfall(aiko) == (3, 2)
+    expect tally(aiko, collar) == (0, 0, 3, 2)
     for fabric in [cotton, silk] { _ = pass(sato, aiko, fabric, [collar, hem]) }
-    expect collar_shortfall(aiko) == (1, 0)
+    expect tally(aiko, collar) == (2, 2, 1, 0)
     expect begin(sato, aiko, hitoe).text_at("code") == "skills_missing"
 
     // A third collar is too old, until the school takes older work.
@@ -623,11 +614,11 @@ test "a student is judged by the numbers that the school set for the skill" {
     expect begin(sato, aiko, hitoe).text_at("code") == "skills_missing"
 
     expect admin().put("/skills/{collar}", skill_body("collar", 2, 3, 32)).status() == 204
-    expect collar_counts(sato) == (3, 2) and collar_shortfall(aiko) == (0, 1)
+    expect collar_counts(sato) == (3, 2) and tally(aiko, collar) == (3, 2, 0, 1)
     expect begin(sato, aiko, hitoe).text_at("code") == "skills_missing"
 
     expect admin().put("/skills/{collar}", skill_body("collar", 3, 2, 32)).status() == 204
-    expect collar_shortfall(aiko) == (0, 0)
+    expect tally(aiko, collar) == (3, 2, 0, 0)
     expect begin(sato, aiko, hitoe).status() == 201
   })
 }
@@ -840,16 +831,16 @@ fn Workroom.pass_part(self, garment_id: Int, skill_id: Int, fabric_id: Int) {
 fn Workroom.plan_for_ben(self, ben: Person) {
   (first, second) = (@sew(ben, cotton, sleeve_score: 50).id, @sew(ben, @wool, sleeve_score: 50).id)
   in_wool = on_yukata(second, [resewing(@sleeve, @wool)])
-  expect_plan(ben, [on_yukata(first, [resewing(@sleeve, cotton)]), in_wool])
+  expect_plan(@teacher, ben, [on_yukata(first, [resewing(@sleeve, cotton)]), in_wool])
 
   third = begin(@teacher, ben).int_at("id")
   @pass_part(third, collar, @silk)
-  expect_plan(ben, [in_wool, on_yukata(third, [sewing(@sleeve, @silk)])])
+  expect_plan(@teacher, ben, [in_wool, on_yukata(third, [sewing(@sleeve, @silk)])])
 
   @pass_part(second, @sleeve, @wool)
   @pass_part(third, @sleeve, @silk)
   expect progress_of(ben).is_ready and progress_of(ben).next_pattern?.id == hitoe
-  expect_plan(ben, [])
+  expect_plan(@teacher, ben, [])
 }
 
 // A second fabric risks a mark that counts, unless a garment has no marks yet.
@@ -857,31 +848,32 @@ fn Workroom.plan_for_aiko(self, aiko: Person) {
   _ = @sew(aiko, cotton)
   Yukata { id, collar_mark, sleeve_mark } = @sew(aiko, cotton)
   risky = [resewing(collar, @wool, collar_mark), resewing(@sleeve, @wool, sleeve_mark)]
-  expect_plan(aiko, [on_yukata(id, risky)])
+  expect_plan(@teacher, aiko, [on_yukata(id, risky)])
 
   third = begin(@teacher, aiko).int_at("id")
-  expect_plan(aiko, [on_yukata(third, [sewing(collar, @wool), sewing(@sleeve, @wool)])])
+  expect_plan(@teacher, aiko, [on_yukata(third, [sewing(collar, @wool), sewing(@sleeve, @wool)])])
 }
 
 // A part whose mark was withdrawn is sewn as if for the first time.
 fn Workroom.plan_for_chie(self, chie: Person) {
   first = @sew(chie, cotton)
   new = on_yukata(none, [sewing(collar, @wool), sewing(@sleeve, @wool)])
-  expect_plan(chie, [new])
+  expect_plan(@teacher, chie, [new])
 
   expect @teacher.post("/marks/{first.sleeve_mark}/withdraw", "").status() == 204
-  expect_plan(chie, [on_yukata(first.id, [sewing(@sleeve, cotton)]), new])
+  expect_plan(@teacher, chie, [on_yukata(first.id, [sewing(@sleeve, cotton)]), new])
 }
 
 // Evidence that will have lapsed is sewn again.
 fn Workroom.plan_for_emi(self, emi: Person) {
   Yukata { id, collar_mark, sleeve_mark } = @sew(emi, cotton, sewn_at: Clock.now() - day * 350)
   _ = @sew(emi, @wool)
-  expect_plan(emi, [])
-  expect plan_of(emi, "?days=14") == plan_of(emi)
+  expect_plan(@teacher, emi, [])
+  expect plan_of(@teacher, emi, "?days=14") == plan_of(@teacher, emi)
 
   risky = [resewing(collar, cotton, collar_mark), resewing(@sleeve, cotton, sleeve_mark)]
-  expect plan_of(emi, "?days=16") == model.Plan { ..plan_of(emi), garments: [on_yukata(id, risky)] }
+  expect plan_of(@teacher, emi, "?days=16")
+    == model.Plan { ..plan_of(@teacher, emi), garments: [on_yukata(id, risky)] }
   expect progress_of(emi).is_ready
   expect emi.client.get("/students/{emi.id}/plan?days=365").status() == 200
   for days in ["366", "-1", "soon", "1.5", "", "99999999999999999999"] {
@@ -901,7 +893,7 @@ test "each student is told what to sew, or why a skill can't be planned" {
     // One fabric does for both of Dai's parts.
     _ = room.sew(dai, cotton, sleeve_fabric: room.wool)
     in_silk = on_yukata(none, [sewing(collar, room.silk), sewing(room.sleeve, room.silk)])
-    expect_plan(dai, [in_silk])
+    expect_plan(room.teacher, dai, [in_silk])
 
     room.plan_for_emi(emi)
 
@@ -911,20 +903,25 @@ test "each student is told what to sew, or why a skill can't be planned" {
     nagajuban = add_pattern(7, "nagajuban", [linings], requires: [collar])
     lined = pattern_body(20, "hitoe", [collar, room.sleeve], [collar, room.sleeve, linings])
     expect admin().put("/patterns/{hitoe}", lined).status() == 204
-    expect_plan(ben, [cotton, room.wool].map(fabric_id => {
+    expect_plan(room.teacher, ben, [cotton, room.wool].map(fabric_id => {
       model.PlannedGarment {
         ..on_yukata(none, [sewing(linings, fabric_id)]),
         pattern_id: nagajuban,
       }
     }))
 
-    expect_plan(dai, [in_silk], [model.Blocked { skill_id: linings, reason: "no_pattern" }])
+    expect_plan(
+      room.teacher,
+      dai,
+      [in_silk],
+      [model.Blocked { skill_id: linings, reason: "no_pattern" }],
+    )
 
     raised = skill_body("lining", fabrics: 4, days: 365)
     expect admin().put("/skills/{linings}", raised).status() == 204
     too_few = [model.Blocked { skill_id: linings, reason: "too_few_fabrics" }]
-    expect_plan(ben, [], too_few)
-    expect_plan(dai, [in_silk], too_few)
+    expect_plan(room.teacher, ben, [], too_few)
+    expect_plan(room.teacher, dai, [in_silk], too_few)
 
     path = "/students/{ben.id}/plan"
     expect room.teacher.get(path).body == ben.client.get(path).body
@@ -1147,22 +1144,10 @@ fn CottonSchool.expect_collars(self, pupil: Pupil, garments: Int, fabrics: Int, 
     == [model.Cell { skill_id: collar, garments, fabrics, is_mastered }]
 }
 
-// The student and their teacher both have to get this plan.
-fn CottonSchool.expect_plan(
-  self,
-  pupil: Pupil,
-  garments: [model.PlannedGarment],
-  blocked: [model.Blocked] = [],
-) {
-  expect_plan(pupil.person, garments, blocked)
-  path = "/students/{pupil.person.id}/plan"
-  expect @teacher.get(path).body == pupil.person.client.get(path).body
-}
-
 // Work in momen becomes work in cotton, and nobody loses a garment.
 fn CottonSchool.merge_momen(self) {
   expect @aiko.is_ready() and @ben.is_ready() and @fumi.is_ready()
-  @expect_plan(@dai, [on_yukata(none, [sewing(collar, momen)])])
+  expect_plan(@teacher, @dai.person, [on_yukata(none, [sewing(collar, momen)])])
   expect merge(momen, into: cotton, by: @teacher).status() == 403
   expect merge(momen, into: cotton, by: @aiko.person.client).status() == 403
   expect merge(momen, into: cotton).status() == 204
@@ -1182,9 +1167,11 @@ fn CottonSchool.merge_momen(self) {
 }
 
 fn CottonSchool.plan_without_momen(self) {
-  @expect_plan(@dai, [on_yukata(none, [sewing(collar, wool)])])
-  @expect_plan(@emi, [on_yukata(@emi.yukatas[0], [resewing(collar, cotton)])])
-  @expect_plan(@aiko, [on_yukata(@aiko.yukatas[1], [resewing(collar, wool, @aiko.marks[1])])])
+  expect_plan(@teacher, @dai.person, [on_yukata(none, [sewing(collar, wool)])])
+  expect_plan(@teacher, @emi.person, [on_yukata(@emi.yukatas[0], [resewing(collar, cotton)])])
+  expect_plan(@teacher, @aiko.person, [
+    on_yukata(@aiko.yukatas[1], [resewing(collar, wool, @aiko.marks[1])]),
+  ])
   expect mark(@teacher, @aiko.yukatas[1], Work { fabric_id: wool, score: 85 }).status() == 201
   expect @aiko.is_ready()
 }
@@ -1214,7 +1201,7 @@ fn CottonSchool.merge_cotton(self) {
   expect fabric_names() == ["wool", "plain cotton"]
   @expect_collars(@fumi, garments: 2, fabrics: 1, is_mastered: false)
   expect @ben.is_ready() and @aiko.is_ready()
-  @expect_plan(@emi, [on_yukata(@emi.yukatas[0], [resewing(collar, plain_cotton)])])
+  expect_plan(@teacher, @emi.person, [on_yukata(@emi.yukatas[0], [resewing(collar, plain_cotton)])])
 }
 
 test "two entries that are merged are one fabric from then on" {
@@ -1228,7 +1215,7 @@ test "two entries that are merged are one fabric from then on" {
     raised = skill_body("collar", fabrics: 3, days: 365)
     expect admin().put("/skills/{collar}", raised).status() == 204
     too_few = model.Blocked { skill_id: collar, reason: "too_few_fabrics" }
-    school.expect_plan(school.dai, [], [too_few])
+    expect_plan(school.teacher, school.dai.person, [], [too_few])
 
     (kept, kinu) = (add_fabric("silk"), add_fabric("kinu"))
     expect merge(kinu, into: kept).status() == 204
@@ -1298,26 +1285,18 @@ test "a merged name that was saved with an older key stays taken once its twin i
 test "the database refuses to list a merged entry again, or to leave one merged into another" {
   with_course(() => {
     expect add_fabric("wool") == wool and merge(cotton, into: silk).status() == 204
-    with db.Pool = db.new_pool(), db.Db = test_db.of_scene() {
-      expect refusal_of_merge(cotton, into: none).contains("merged_fabric_stays_merged")
-      for (id, into) in [(silk, wool), (wool, cotton), (silk, cotton), (wool, wool)] {
-        expect refusal_of_merge(id, into).contains("kept_fabric_is_not_merged")
-      }
-
-      expect refusal_of_merge(wool, into: silk) == ""
+    expect database_refusal(repointing(cotton, into: none)).contains("merged_fabric_stays_merged")
+    for (id, into) in [(silk, wool), (wool, cotton), (silk, cotton), (wool, wool)] {
+      expect database_refusal(repointing(id, into)).contains("kept_fabric_is_not_merged")
     }
+
+    expect database_refusal(repointing(wool, into: silk)) == ""
   })
 }
 
-// Changes just that entry's row, and returns why that was refused, if it was.
-fn refusal_of_merge(id: Int, into: Int?) -> Text {
-  db.transaction(tx => {
-    tx.must_change("update fabric set merged_into = {into} where id = {id}")
-  }) catch e {
-    return "{e}"
-  }
-
-  ""
+// Unlike a merge, this changes just that entry's row.
+fn repointing(id: Int, into: Int?) -> sql.Statement {
+  "update fabric set merged_into = {into} where id = {id}"
 }
 
 // ## Calls at the same time
@@ -1326,14 +1305,8 @@ fn refusal_of_merge(id: Int, into: Int?) -> Text {
 test "two teachers who withdraw a mark at once both succeed" {
   with_school((sato, aiko) => {
     _ = pass(sato, aiko, cotton, [collar])
-    statuses = simulate(
-      only: [],
-      () => tasks.all(
-        () => sato.post("/marks/1/withdraw", "").status(),
-        () => admin().post("/marks/1/withdraw", "").status(),
-      ),
-    )
-
+    path = "/marks/1/withdraw"
+    statuses = at_once(() => sato.post(path, ""), () => admin().post(path, ""))
     expect statuses == (204, 204) and collar_counts(sato) == (0, 0)
   })
 }
@@ -1344,16 +1317,13 @@ test "a mark isn't lost to a garment or a part that's deleted at the same time" 
     expect admin().delete("/patterns/{awase}").status() == 204
     expect admin().delete("/patterns/{hitoe}").status() == 204
     id = begin(sato, aiko).int_at("id")
-    statuses = simulate(
-      only: [],
-      () => tasks.all(
-        () => mark(sato, id).status(),
-        () => if is_part {
-          admin().put("/patterns/{yukata}", pattern_body(10, "yukata", [hem], [])).status()
-        } else {
-          admin().delete("/garments/{id}").status()
-        },
-      ),
+    statuses = at_once(
+      () => mark(sato, id),
+      () => if is_part {
+        admin().put("/patterns/{yukata}", pattern_body(10, "yukata", [hem], []))
+      } else {
+        admin().delete("/garments/{id}")
+      },
     )
 
     is_marked = statuses.0 == 201
@@ -1887,7 +1857,7 @@ fn Term.pick_for_plan(edit self, step: Int) -> model.Student {
 
 fn Term.compare_plan(edit self, student: model.Student, days: Int) -> model.Plan {
   @school.now = Clock.now()
-  plan = plan_of(@person(student), "?days={days}")
+  plan = plan_of(@teacher, @person(student), "?days={days}")
   @school.expect_plan(plan, student, days)
 
   @seen.extend(plan.blocked.map(one => copy one.reason))
