@@ -26,11 +26,19 @@ pub fn add_person(name: Str, role: Str) -> Person {
 
 // ## The course
 
-// Every school in these tests adds these three first, so the calls below default to them. Any other
-// id belongs to the fixture that gave it out.
+// Each fixture adds these in this order, as far as it needs them, so a name has the same id in
+// every school. A fixture that adds anything else returns that id, and has no constant for it.
 pub const collar = 1
+pub const hem = 2
+pub const lining = 3
+
 pub const cotton = 1
+pub const silk = 2
+pub const wool = 3
+
 pub const yukata = 1
+pub const hitoe = 2
+pub const awase = 3
 
 pub fn skill_body(name: Str, garments: Int = 2, fabrics: Int = 2, days: Int = 90) -> Text {
   json.object()
@@ -42,6 +50,10 @@ pub fn skill_body(name: Str, garments: Int = 2, fabrics: Int = 2, days: Int = 90
 }
 
 pub fn add_skill(name: Str) -> Int { admin().post("/skills", skill_body(name)).int_at("id") }
+
+pub fn add_yearly_skill(name: Str) -> Int {
+  admin().post("/skills", skill_body(name, days: 365)).int_at("id")
+}
 
 pub fn try_adding_fabric(name: Str) -> Reply {
   admin().post("/fabrics", json.object().put("name", name).finish())

@@ -14,16 +14,13 @@ import server/test_db
 import server/two_worlds
 import ./api
 import ./calls {
-  Person, Work, add_fabric, add_pattern, add_person, add_skill, admin, at_once, begin, collar,
-  collar_counts, cotton, database_refusal, expect_plan, fabric_names, mark, merge, on_yukata, pass,
-  pattern_body, plan_of, progress_of, resewing, sewing, skill_body, tally, try_adding_fabric,
-  with_token, yukata,
+  Person, Work, add_fabric, add_pattern, add_person, add_skill, add_yearly_skill, admin, at_once,
+  awase, begin, collar, collar_counts, cotton, database_refusal, expect_plan, fabric_names, hem,
+  hitoe, lining, mark, merge, on_yukata, pass, pattern_body, plan_of, progress_of, resewing, sewing,
+  silk, skill_body, tally, try_adding_fabric, with_token, wool, yukata,
 }
 import ./model
-import ./usual_school {
-  add_course, add_student_with, awase, hem, hitoe, lining, silk, with_course, with_school,
-  with_short_course,
-}
+import ./usual_school { add_course, add_student_with, with_course, with_school, with_short_course }
 
 with scenarios
 
@@ -674,31 +671,27 @@ test "a student who has left is in no group and has no progress, but their work 
 
 // ## A course that changes under senior students
 
-// The ids that `add_seniors` gives out, where they differ from `add_course`'s.
-const sleeve = 3
-const wool = 3
-
 data Seniors { teacher: TestClient, aiko: Person, ben: Person, chie: Person, dai: Person }
 
 // Aiko, Ben and Chie have each sewn a cotton and a wool yukata, and begun a hitoe. Every part
-// passed, but for Ben's and Chie's sleeves. Dai has begun nothing.
+// passed, but for Ben's and Chie's linings. Dai has begun nothing.
 fn add_seniors() -> Seniors {
-  skills = [("collar", 2), ("hem", 3), ("sleeve", 2)].map(((name, fabrics)) => {
+  skills = [("collar", 2), ("hem", 3), ("lining", 2)].map(((name, fabrics)) => {
     admin().post("/skills", skill_body(name, garments: 2, fabrics: fabrics, days: 365)).int_at("id")
   })
 
-  expect skills == [collar, hem, sleeve]
+  expect skills == [collar, hem, lining]
   expect ["cotton", "silk", "wool"].map(add_fabric) == [cotton, silk, wool]
   expect add_pattern(10, "yukata", skills, requires: []) == yukata
   expect add_pattern(20, "hitoe", skills, requires: [collar]) == hitoe
-  expect add_pattern(30, "awase", skills, requires: [collar, sleeve]) == awase
+  expect add_pattern(30, "awase", skills, requires: [collar, lining]) == awase
 
   teacher = add_person("sato", "teacher").client
-  seniors = [("aiko", 85), ("ben", 50), ("chie", 50)].map(((name, sleeve_score)) => {
+  seniors = [("aiko", 85), ("ben", 50), ("chie", 50)].map(((name, lining_score)) => {
     student = add_person(name, "student")
     for fabric_id in [cotton, wool] {
       id = begin(teacher, student).int_at("id")
-      for (skill_id, score) in [(collar, 85), (hem, 85), (sleeve, sleeve_score)] {
+      for (skill_id, score) in [(collar, 85), (hem, 85), (lining, lining_score)] {
         expect mark(teacher, id, Work { skill_id, fabric_id, score }).status() == 201
       }
     }
@@ -736,19 +729,19 @@ test "senior students keep their place as the course changes, and see what's rea
     // A new first pattern is only for newcomers.
     hadajuban = add_pattern(5, "hadajuban", [hem], requires: [])
     school.expect_row(aiko, next: awase, is_ready: true, weaknesses: [])
-    school.expect_row(ben, next: awase, is_ready: false, weaknesses: [sleeve])
-    school.expect_row(chie, next: awase, is_ready: false, weaknesses: [sleeve])
+    school.expect_row(ben, next: awase, is_ready: false, weaknesses: [lining])
+    school.expect_row(chie, next: awase, is_ready: false, weaknesses: [lining])
     expect teacher.get("/lesson-groups").json_at("groups")
-      == `[{"skill_id":3,"skill":"sleeve","students":[{"id":4,"name":"ben"},{"id":5,"name":"chie"}]}]`
+      == `[{"skill_id":3,"skill":"lining","students":[{"id":4,"name":"ben"},{"id":5,"name":"chie"}]}]`
     school.expect_row(dai, next: hadajuban, is_ready: true, weaknesses: [])
     school.expect_refusal(dai, yukata, "not_next")
 
     // An optional pattern takes the skills that it requires, and leaves the next one as it was.
-    nagajuban = add_pattern(15, "nagajuban", [hem], requires: [sleeve])
+    nagajuban = add_pattern(15, "nagajuban", [hem], requires: [lining])
     school.expect_refusal(ben, nagajuban, "skills_missing")
     expect begin(teacher, ben, hadajuban).status() == 201
     expect begin(teacher, aiko, nagajuban).status() == 201
-    school.expect_row(ben, next: awase, is_ready: false, weaknesses: [sleeve])
+    school.expect_row(ben, next: awase, is_ready: false, weaknesses: [lining])
     school.expect_row(aiko, next: awase, is_ready: true, weaknesses: [])
 
     // One above her furthest step can't be skipped, until it's moved below.
@@ -782,45 +775,35 @@ test "senior students keep their place as the course changes, and see what's rea
 
 // ## A student's plan
 
-// A school with just a yukata and a hitoe, which both have a collar and a sleeve.
-data Workroom { teacher: TestClient, sleeve: Int, wool: Int, silk: Int }
-
-fn add_yearly_skill(name: Str) -> Int {
-  admin().post("/skills", skill_body(name, days: 365)).int_at("id")
-}
+// A school with three fabrics, and just a yukata and a hitoe, which both have a collar and a hem.
+data Workroom { teacher: TestClient }
 
 fn add_workroom() -> Workroom {
-  skills = ["collar", "sleeve"].map(add_yearly_skill)
-  fabrics = ["cotton", "wool", "silk"].map(add_fabric)
-  expect skills[0] == collar and fabrics[0] == cotton
+  skills = ["collar", "hem"].map(add_yearly_skill)
+  expect skills == [collar, hem]
+  expect ["cotton", "silk", "wool"].map(add_fabric) == [cotton, silk, wool]
   expect add_pattern(10, "yukata", skills, requires: []) == yukata
   expect add_pattern(20, "hitoe", skills, requires: skills) == hitoe
-  teacher = add_person("sato", "teacher").client
-  Workroom { teacher, sleeve: skills[1], wool: fabrics[1], silk: fabrics[2] }
+  Workroom { teacher: add_person("sato", "teacher").client }
 }
 
-data Yukata { id: Int, collar_mark: Int, sleeve_mark: Int }
+data Yukata { id: Int, collar_mark: Int, hem_mark: Int }
 
 // Begins a yukata, and marks both of its parts.
 fn Workroom.sew(
   self,
   student: Person,
   fabric_id: Int,
-  sleeve_fabric: Int? = none,
-  sleeve_score: Int = 85,
+  hem_fabric: Int? = none,
+  hem_score: Int = 85,
   sewn_at: Moment? = none,
 ) -> Yukata {
   id = begin(@teacher, student).int_at("id")
   work = Work { fabric_id, score: 85, sewn_at }
-  on_sleeve = Work {
-    ..work,
-    skill_id: @sleeve,
-    fabric_id: sleeve_fabric else fabric_id,
-    score: sleeve_score,
-  }
+  on_hem = Work { ..work, skill_id: hem, fabric_id: hem_fabric else fabric_id, score: hem_score }
 
   collar_mark = mark(@teacher, id, work).int_at("id")
-  Yukata { id, collar_mark, sleeve_mark: mark(@teacher, id, on_sleeve).int_at("id") }
+  Yukata { id, collar_mark, hem_mark: mark(@teacher, id, on_hem).int_at("id") }
 }
 
 fn Workroom.pass_part(self, garment_id: Int, skill_id: Int, fabric_id: Int) {
@@ -829,16 +812,16 @@ fn Workroom.pass_part(self, garment_id: Int, skill_id: Int, fabric_id: Int) {
 
 // Failed parts are resewn, unless a garment has that part still to sew.
 fn Workroom.plan_for_ben(self, ben: Person) {
-  (first, second) = (@sew(ben, cotton, sleeve_score: 50).id, @sew(ben, @wool, sleeve_score: 50).id)
-  in_wool = on_yukata(second, [resewing(@sleeve, @wool)])
-  expect_plan(@teacher, ben, [on_yukata(first, [resewing(@sleeve, cotton)]), in_wool])
+  (first, second) = (@sew(ben, cotton, hem_score: 50).id, @sew(ben, silk, hem_score: 50).id)
+  in_silk = on_yukata(second, [resewing(hem, silk)])
+  expect_plan(@teacher, ben, [on_yukata(first, [resewing(hem, cotton)]), in_silk])
 
   third = begin(@teacher, ben).int_at("id")
-  @pass_part(third, collar, @silk)
-  expect_plan(@teacher, ben, [in_wool, on_yukata(third, [sewing(@sleeve, @silk)])])
+  @pass_part(third, collar, wool)
+  expect_plan(@teacher, ben, [in_silk, on_yukata(third, [sewing(hem, wool)])])
 
-  @pass_part(second, @sleeve, @wool)
-  @pass_part(third, @sleeve, @silk)
+  @pass_part(second, hem, silk)
+  @pass_part(third, hem, wool)
   expect progress_of(ben).is_ready and progress_of(ben).next_pattern?.id == hitoe
   expect_plan(@teacher, ben, [])
 }
@@ -846,32 +829,32 @@ fn Workroom.plan_for_ben(self, ben: Person) {
 // A second fabric risks a mark that counts, unless a garment has no marks yet.
 fn Workroom.plan_for_aiko(self, aiko: Person) {
   _ = @sew(aiko, cotton)
-  Yukata { id, collar_mark, sleeve_mark } = @sew(aiko, cotton)
-  risky = [resewing(collar, @wool, collar_mark), resewing(@sleeve, @wool, sleeve_mark)]
+  Yukata { id, collar_mark, hem_mark } = @sew(aiko, cotton)
+  risky = [resewing(collar, silk, collar_mark), resewing(hem, silk, hem_mark)]
   expect_plan(@teacher, aiko, [on_yukata(id, risky)])
 
   third = begin(@teacher, aiko).int_at("id")
-  expect_plan(@teacher, aiko, [on_yukata(third, [sewing(collar, @wool), sewing(@sleeve, @wool)])])
+  expect_plan(@teacher, aiko, [on_yukata(third, [sewing(collar, silk), sewing(hem, silk)])])
 }
 
 // A part whose mark was withdrawn is sewn as if for the first time.
 fn Workroom.plan_for_chie(self, chie: Person) {
   first = @sew(chie, cotton)
-  new = on_yukata(none, [sewing(collar, @wool), sewing(@sleeve, @wool)])
+  new = on_yukata(none, [sewing(collar, silk), sewing(hem, silk)])
   expect_plan(@teacher, chie, [new])
 
-  expect @teacher.post("/marks/{first.sleeve_mark}/withdraw", "").status() == 204
-  expect_plan(@teacher, chie, [on_yukata(first.id, [sewing(@sleeve, cotton)]), new])
+  expect @teacher.post("/marks/{first.hem_mark}/withdraw", "").status() == 204
+  expect_plan(@teacher, chie, [on_yukata(first.id, [sewing(hem, cotton)]), new])
 }
 
 // Evidence that will have lapsed is sewn again.
 fn Workroom.plan_for_emi(self, emi: Person) {
-  Yukata { id, collar_mark, sleeve_mark } = @sew(emi, cotton, sewn_at: Clock.now() - day * 350)
-  _ = @sew(emi, @wool)
+  Yukata { id, collar_mark, hem_mark } = @sew(emi, cotton, sewn_at: Clock.now() - day * 350)
+  _ = @sew(emi, silk)
   expect_plan(@teacher, emi, [])
   expect plan_of(@teacher, emi, "?days=14") == plan_of(@teacher, emi)
 
-  risky = [resewing(collar, cotton, collar_mark), resewing(@sleeve, cotton, sleeve_mark)]
+  risky = [resewing(collar, cotton, collar_mark), resewing(hem, cotton, hem_mark)]
   expect plan_of(@teacher, emi, "?days=16")
     == model.Plan { ..plan_of(@teacher, emi), garments: [on_yukata(id, risky)] }
   expect progress_of(emi).is_ready
@@ -891,37 +874,34 @@ test "each student is told what to sew, or why a skill can't be planned" {
     room.plan_for_chie(chie)
 
     // One fabric does for both of Dai's parts.
-    _ = room.sew(dai, cotton, sleeve_fabric: room.wool)
-    in_silk = on_yukata(none, [sewing(collar, room.silk), sewing(room.sleeve, room.silk)])
-    expect_plan(room.teacher, dai, [in_silk])
+    _ = room.sew(dai, cotton, hem_fabric: silk)
+    in_wool = on_yukata(none, [sewing(collar, wool), sewing(hem, wool)])
+    expect_plan(room.teacher, dai, [in_wool])
 
     room.plan_for_emi(emi)
 
     // Only an optional pattern has a lining, and Dai may not begin it yet.
-    linings = add_yearly_skill("lining")
+    expect add_yearly_skill("lining") == lining
     _ = add_pattern(5, "hadajuban", [collar], requires: [])
-    nagajuban = add_pattern(7, "nagajuban", [linings], requires: [collar])
-    lined = pattern_body(20, "hitoe", [collar, room.sleeve], [collar, room.sleeve, linings])
+    nagajuban = add_pattern(7, "nagajuban", [lining], requires: [collar])
+    lined = pattern_body(20, "hitoe", [collar, hem], [collar, hem, lining])
     expect admin().put("/patterns/{hitoe}", lined).status() == 204
-    expect_plan(room.teacher, ben, [cotton, room.wool].map(fabric_id => {
-      model.PlannedGarment {
-        ..on_yukata(none, [sewing(linings, fabric_id)]),
-        pattern_id: nagajuban,
-      }
+    expect_plan(room.teacher, ben, [cotton, silk].map(fabric_id => {
+      model.PlannedGarment { ..on_yukata(none, [sewing(lining, fabric_id)]), pattern_id: nagajuban }
     }))
 
     expect_plan(
       room.teacher,
       dai,
-      [in_silk],
-      [model.Blocked { skill_id: linings, reason: "no_pattern" }],
+      [in_wool],
+      [model.Blocked { skill_id: lining, reason: "no_pattern" }],
     )
 
     raised = skill_body("lining", fabrics: 4, days: 365)
-    expect admin().put("/skills/{linings}", raised).status() == 204
-    too_few = [model.Blocked { skill_id: linings, reason: "too_few_fabrics" }]
+    expect admin().put("/skills/{lining}", raised).status() == 204
+    too_few = [model.Blocked { skill_id: lining, reason: "too_few_fabrics" }]
     expect_plan(room.teacher, ben, [], too_few)
-    expect_plan(room.teacher, dai, [in_silk], too_few)
+    expect_plan(room.teacher, dai, [in_wool], too_few)
 
     path = "/students/{ben.id}/plan"
     expect room.teacher.get(path).body == ben.client.get(path).body
@@ -1081,10 +1061,6 @@ test "each route that takes query parameters takes just its own" {
 
 // ## Merging fabrics
 
-// The ids that `add_cotton_school` gives out, beside `cotton` and `wool`.
-const momen = 2
-const plain_cotton = 4
-
 data Pupil { person: Person, yukatas: List<Int>, marks: List<Int> }
 
 // Adds a student who has sewn a yukata's collar in each of these fabrics, with that score.
@@ -1101,8 +1077,10 @@ fn add_pupil(teacher: TestClient, name: Str, collars: [(Int, Int)]) -> Pupil {
 
 fn Pupil.is_ready(self) -> Bool { progress_of(@person).is_ready }
 
-// A school that lists cotton under three names.
+// A school that lists cotton under three names, and has wool but no silk.
 data CottonSchool {
+  momen: Int,
+  plain_cotton: Int,
   teacher: TestClient,
   aiko: Pupil,
   ben: Pupil,
@@ -1114,13 +1092,17 @@ data CottonSchool {
 
 fn add_cotton_school() -> CottonSchool {
   expect add_yearly_skill("collar") == collar
-  expect ["cotton", "momen", "wool", "plain cotton"].map(add_fabric)
-    == [cotton, momen, wool, plain_cotton]
+  expect add_fabric("cotton") == cotton
+  momen = add_fabric("momen")
+  expect add_fabric("wool") == wool
+  plain_cotton = add_fabric("plain cotton")
   expect add_pattern(10, "yukata", [collar], requires: []) == yukata
   expect add_pattern(20, "hitoe", [collar], requires: [collar]) == hitoe
 
   teacher = add_person("sato", "teacher").client
   school = CottonSchool {
+    momen,
+    plain_cotton,
     aiko: add_pupil(teacher, "aiko", [(cotton, 85), (momen, 85)]),
     ben: add_pupil(teacher, "ben", [(momen, 85), (wool, 85)]),
     chie: add_pupil(teacher, "chie", [(cotton, 85), (momen, 85)]),
@@ -1147,10 +1129,10 @@ fn CottonSchool.expect_collars(self, pupil: Pupil, garments: Int, fabrics: Int, 
 // Work in momen becomes work in cotton, and nobody loses a garment.
 fn CottonSchool.merge_momen(self) {
   expect @aiko.is_ready() and @ben.is_ready() and @fumi.is_ready()
-  expect_plan(@teacher, @dai.person, [on_yukata(none, [sewing(collar, momen)])])
-  expect merge(momen, into: cotton, by: @teacher).status() == 403
-  expect merge(momen, into: cotton, by: @aiko.person.client).status() == 403
-  expect merge(momen, into: cotton).status() == 204
+  expect_plan(@teacher, @dai.person, [on_yukata(none, [sewing(collar, @momen)])])
+  expect merge(@momen, into: cotton, by: @teacher).status() == 403
+  expect merge(@momen, into: cotton, by: @aiko.person.client).status() == 403
+  expect merge(@momen, into: cotton).status() == 204
   expect fabric_names() == ["cotton", "wool", "plain cotton"]
 
   @expect_collars(@aiko, garments: 2, fabrics: 1, is_mastered: false)
@@ -1178,7 +1160,7 @@ fn CottonSchool.plan_without_momen(self) {
 
 // Each refusal is the same as for an id that was never a fabric's.
 fn CottonSchool.refuse_momen(self) {
-  (momens, unknowns) = (@requests_naming(momen), @requests_naming(99))
+  (momens, unknowns) = (@requests_naming(@momen), @requests_naming(99))
   expect momens.map(reply => reply.status()) == [400, 404, 404, 400]
   expect momens.map(reply => copy reply.body) == unknowns.map(reply => copy reply.body)
   expect try_adding_fabric("Momen").status() == 409
@@ -1197,11 +1179,13 @@ fn CottonSchool.requests_naming(self, fabric_id: Int) -> List<Reply> {
 
 // Cotton takes momen along.
 fn CottonSchool.merge_cotton(self) {
-  expect merge(cotton, into: plain_cotton).status() == 204
+  expect merge(cotton, into: @plain_cotton).status() == 204
   expect fabric_names() == ["wool", "plain cotton"]
   @expect_collars(@fumi, garments: 2, fabrics: 1, is_mastered: false)
   expect @ben.is_ready() and @aiko.is_ready()
-  expect_plan(@teacher, @emi.person, [on_yukata(@emi.yukatas[0], [resewing(collar, plain_cotton)])])
+  expect_plan(@teacher, @emi.person, [
+    on_yukata(@emi.yukatas[0], [resewing(collar, @plain_cotton)]),
+  ])
 }
 
 test "two entries that are merged are one fabric from then on" {
@@ -1539,14 +1523,14 @@ fn begin_term(seed: Int) -> Term {
     expect admin().post("/patterns", body_of_pattern(one)).int_at("id") == one.id
   }
 
-  expect ["cotton", "silk", "wool"].map(add_fabric) == [1, 2, 3]
+  expect ["cotton", "silk", "wool"].map(add_fabric) == [cotton, silk, wool]
 
   names = ["aiko", "ben", "chie", "dai"]
   people = names.map(name => add_person(name, "student"))
   students = List.filled_by(names.size, at => model.Student { id: people[at].id, name: names[at] })
   today = Clock.now().round_down(1s) - 1s
   Term {
-    school: model.School { now: today, skills, patterns, students, fabrics: [1, 2, 3] },
+    school: model.School { now: today, skills, patterns, students, fabrics: [cotton, silk, wool] },
     teacher: add_person("sato", "teacher").client,
     people,
     rng: random.new(u64(seed)),

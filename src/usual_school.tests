@@ -1,17 +1,10 @@
 // The school that most tests of the whole server run in.
 import server/scenarios { TestClient }
 import ./calls {
-  Person, add_fabric, add_pattern, add_person, add_skill, admin, collar, cotton, pass, pattern_body,
-  skill_body, yukata,
+  Person, add_fabric, add_pattern, add_person, add_skill, admin, awase, collar, cotton, hem, hitoe,
+  lining, pass, pattern_body, silk, skill_body, yukata,
 }
 import ./main { with_server }
-
-// The ids that `add_course` gives out, after those in calls.tests.
-pub const hem = 2
-pub const lining = 3
-pub const silk = 2
-pub const hitoe = 2
-pub const awase = 3
 
 // Each skill needs two garments and two fabrics in the last 90 days.
 pub fn add_course() {
