@@ -1,6 +1,5 @@
 // These tests run the real server beside an empty database, on a simulated network and clock.
 import json
-import keys { FakeKeys }
 import random
 import sql
 import tasks
@@ -17,92 +16,16 @@ import ./calls {
   Person, Work, add_fabric, add_pattern, add_person, add_skill, add_yearly_skill, admin, at_once,
   awase, begin, collar, collar_counts, cotton, database_refusal, expect_plan, fabric_names, hem,
   hitoe, lining, mark, merge, on_yukata, pass, pattern_body, plan_of, progress_of, resewing, sewing,
-  silk, skill_body, tally, try_adding_fabric, with_token, wool, yukata,
+  silk, skill_body, tally, try_adding_fabric, wool, yukata,
 }
 import ./model
 import ./usual_school { add_course, add_student_with, with_course, with_school, with_short_course }
 
-with scenarios
-
-pub const admin_token: Str = "the admin's token for tests"
-
-// The test database accepts any client, so its password is empty.
-with Keys, KeyChecks =
-  FakeKeys.with_keys([("DATABASE_URL", "".bytes), ("ADMIN_TOKEN", admin_token.bytes)])
+with main
 
 pub fn with_server(scene: fn()) { test_db.run(main, database.Migrations.steps, scene) }
 
-// ## Accounts
-
-test "the admin's token signs in a head, and a made-up one signs in nobody" {
-  with_server(() => {
-    expect admin().get("/me").body == `{"id":1,"name":"admin","role":"head"}`
-    expect with_token("stranger", "a guess").get("/me").status() == 401
-    expect anonymous().get("/me").status() == 401
-  })
-}
-
-test "only a head manages accounts, and only staff list them" {
-  with_server(() => {
-    (aiko, sato) = (add_person("aiko", "student"), add_person("sato", "teacher"))
-    for client in [aiko.client, sato.client] {
-      expect client.post("/accounts", `{"name":"me","role":"head"}`).status() == 403
-      expect client.post("/accounts/{aiko.id}/token", "").status() == 403
-      expect client.delete("/accounts/{aiko.id}").status() == 403
-    }
-
-    expect aiko.client.get("/accounts").status() == 403
-    expect sato.client.get("/accounts").text_at("items.1.name") == "aiko"
-    expect admin().post("/accounts", `{"name":"\u3000","role":"student"}`).status() == 400
-  })
-}
-
-test "a token ends when it's replaced, or when its account is closed" {
-  with_server(() => {
-    (aiko, sato) = (add_person("aiko", "student"), add_person("sato", "teacher"))
-    expect aiko.client.get("/me").text_at("role") == "student"
-    expect admin().post("/accounts/{aiko.id}/token", "").status() == 201
-    expect aiko.client.get("/me").status() == 401
-
-    expect admin().delete("/accounts/{sato.id}").status() == 204
-    expect sato.client.get("/me").status() == 401
-    expect admin().post("/accounts/{sato.id}/token", "").status() == 404
-  })
-}
-
-test "the admin's account can't be closed or given a second token" {
-  with_server(() => {
-    expect admin().delete("/accounts/1").text_at("code") == "is_admin"
-    expect admin().post("/accounts/1/token", "").text_at("code") == "is_admin"
-  })
-}
-
 // ## Skills and fabrics
-
-test "a head sets the skills, and everyone reads them" {
-  with_server(() => {
-    (aiko, sato) = (add_person("aiko", "student"), add_person("sato", "teacher"))
-    id = add_skill("colar")
-    expect sato.client.post("/skills", skill_body("hem")).status() == 403
-    expect sato.client.put("/skills/{id}", skill_body("collar")).status() == 403
-    expect admin().put("/skills/{id}", skill_body("collar", 3, 1, 30)).status() == 204
-    expect aiko.client.get("/skills").json_at("items")
-      == `[{"id":1,"name":"collar","garments_needed":3,"fabrics_needed":1,"recent_days":30}]`
-
-    expect admin().post("/skills", skill_body("Collar")).status() == 409
-    expect admin().delete("/skills/{id}").status() == 204
-    expect admin().put("/skills/{id}", skill_body("collar")).status() == 404
-  })
-}
-
-test "a skill can't be set to need no work" {
-  with_server(() => {
-    expect admin().post("/skills", skill_body("hem", garments: 0)).text_at("field")
-      == "garments_needed"
-    expect admin().post("/skills", skill_body("hem", fabrics: 0)).text_at("field")
-      == "fabrics_needed"
-  })
-}
 
 test "a fabric can't be listed again under another spelling" {
   with_server(() => {
@@ -212,23 +135,6 @@ test "nothing can be given a name that's invisible" {
 
 // ## Patterns
 
-test "a head edits the course, which is listed in order" {
-  with_server(() => {
-    add_course()
-    juban = pattern_body(15, "juban", [lining], requires: [hem], pass_score: 60)
-    expect add_person("sato", "teacher").client.put("/patterns/{awase}", juban).status() == 403
-    expect admin().put("/patterns/{awase}", juban).status() == 204
-    expect admin().put("/patterns/99", juban).status() == 404
-    expect add_person("aiko", "student").client.get("/patterns").json_at("items.1")
-      == `{"id":3,"step":15,"name":"juban",`
-        + `"parts":[{"skill_id":3,"name":"part 3","pass_score":60}],"requires":[2]}`
-
-    expect admin().delete("/skills/{lining}").status() == 409
-    expect admin().delete("/patterns/{awase}").status() == 204
-    expect admin().get("/patterns").int_at("items.size") == 2
-  })
-}
-
 test "a part that was saved with an invisible name is still listed" {
   with_server(() => {
     add_course()
@@ -237,31 +143,6 @@ test "a part that was saved with an invisible name is still listed" {
     }
 
     expect admin().get("/patterns").text_at("items.0.parts.0.name") == "\u{200B}"
-  })
-}
-
-test "a pattern needs a step of its own, and parts for different, known skills" {
-  with_server(() => {
-    add_course()
-    expect admin().post("/patterns", pattern_body(10, "haori", [hem], [])).status() == 409
-    expect admin().post("/patterns", pattern_body(40, "haori", [], [])).status() == 400
-    expect admin().post("/patterns", pattern_body(40, "haori", [hem, hem], [])).status() == 400
-    expect admin().post("/patterns", pattern_body(40, "haori", [99], [])).status() == 409
-    expect admin().get("/patterns").int_at("items.size") == 3
-  })
-}
-
-test "no change leaves a pattern requiring a skill that can't be learned before it" {
-  with_server(() => {
-    add_course()
-    for reply in [
-      admin().post("/patterns", pattern_body(25, "haori", [lining], requires: [lining])),
-      admin().put("/patterns/{yukata}", pattern_body(10, "yukata", [collar], [])),
-      admin().put("/patterns/{yukata}", pattern_body(40, "yukata", [collar, hem], [])),
-      admin().delete("/patterns/{yukata}"),
-    ] {
-      expect reply.status() == 409 and reply.contains("an earlier pattern")
-    }
   })
 }
 

@@ -1,0 +1,48 @@
+import server/scenarios { anonymous }
+import ./calls { add_person, admin, with_token }
+import ./main { with_server }
+
+with main
+
+test "the admin's token signs in a head, and a made-up one signs in nobody" {
+  with_server(() => {
+    expect admin().get("/me").body == `{"id":1,"name":"admin","role":"head"}`
+    expect with_token("stranger", "a guess").get("/me").status() == 401
+    expect anonymous().get("/me").status() == 401
+  })
+}
+
+test "only a head manages accounts, and only staff list them" {
+  with_server(() => {
+    (aiko, sato) = (add_person("aiko", "student"), add_person("sato", "teacher"))
+    for client in [aiko.client, sato.client] {
+      expect client.post("/accounts", `{"name":"me","role":"head"}`).status() == 403
+      expect client.post("/accounts/{aiko.id}/token", "").status() == 403
+      expect client.delete("/accounts/{aiko.id}").status() == 403
+    }
+
+    expect aiko.client.get("/accounts").status() == 403
+    expect sato.client.get("/accounts").text_at("items.1.name") == "aiko"
+    expect admin().post("/accounts", `{"name":"\u3000","role":"student"}`).status() == 400
+  })
+}
+
+test "a token ends when it's replaced, or when its account is closed" {
+  with_server(() => {
+    (aiko, sato) = (add_person("aiko", "student"), add_person("sato", "teacher"))
+    expect aiko.client.get("/me").text_at("role") == "student"
+    expect admin().post("/accounts/{aiko.id}/token", "").status() == 201
+    expect aiko.client.get("/me").status() == 401
+
+    expect admin().delete("/accounts/{sato.id}").status() == 204
+    expect sato.client.get("/me").status() == 401
+    expect admin().post("/accounts/{sato.id}/token", "").status() == 404
+  })
+}
+
+test "the admin's account can't be closed or given a second token" {
+  with_server(() => {
+    expect admin().delete("/accounts/1").text_at("code") == "is_admin"
+    expect admin().post("/accounts/1/token", "").text_at("code") == "is_admin"
+  })
+}
