@@ -1,5 +1,6 @@
 // The requests that tests of the whole server send, whichever school they set up.
 import json { Json }
+import random
 import sql
 import tasks
 import server/db
@@ -190,3 +191,7 @@ pub fn database_refusal(change: sql.Statement) -> Text {
 
   ""
 }
+
+// ## Random choices
+
+pub fn pick<T: Copy>(edit rng: random.Rng, items: [T]) -> T { items[rng.below(items.size)] }

@@ -6,144 +6,29 @@ import tasks
 import server/access_test { Customer }
 import server/db { Schema }
 import server/request_search
-import server/scenarios {
-  Reply, TestClient, anonymous, becomes_true, day, kill, move_clock, start, wait,
-}
+import server/scenarios { Reply, TestClient, anonymous, day, kill, move_clock, start, wait }
 import server/test_db
 import server/two_worlds
-import ./api
 import ./calls {
-  Person, Work, add_fabric, add_pattern, add_person, add_skill, add_yearly_skill, admin, at_once,
-  awase, begin, collar, collar_counts, cotton, database_refusal, expect_plan, fabric_names, hem,
-  hitoe, lining, mark, merge, on_yukata, pass, pattern_body, plan_of, progress_of, resewing, sewing,
-  silk, skill_body, tally, try_adding_fabric, wool, yukata,
+  Person, Work, add_fabric, add_pattern, add_person, add_yearly_skill, admin, at_once, awase, begin,
+  collar, collar_counts, cotton, database_refusal, expect_plan, fabric_names, hem, hitoe, lining,
+  mark, merge, on_yukata, pass, pattern_body, pick, plan_of, progress_of, resewing, sewing, silk,
+  skill_body, tally, try_adding_fabric, wool, yukata,
 }
 import ./model
-import ./usual_school { add_course, add_student_with, with_course, with_school, with_short_course }
+import ./usual_school { add_student_with, with_course, with_school, with_short_course }
 
 with main
 
 pub fn with_server(scene: fn()) { test_db.run(main, database.Migrations.steps, scene) }
 
-// ## Skills and fabrics
-
-test "a fabric can't be listed again under another spelling" {
-  with_server(() => {
-    id = add_fabric("Silk")
-    expect admin().post("/fabrics", `{"name":" silk"}`).status() == 409
-    expect admin().post("/fabrics", `{"name":"Silk\u200b"}`).status() == 409
-    expect admin().get("/fabrics").json_at("items") == `[{"id":1,"name":"Silk"}]`
-    expect admin().delete("/fabrics/{id}").status() == 204
-    expect admin().get("/fabrics").int_at("items.size") == 0
-  })
-}
-
-test "a fabric can't be listed again with other spaces inside its name, or a control character" {
-  with_server(() => {
-    expect ["raw silk", "大島紬"].map(add_fabric) == [1, 2]
-    for name in ["raw  silk", "raw\tsilk", "rawsilk", "raw silk\u{7F}", "大島\u{3000}紬"] {
-      expect admin().post("/fabrics", json.object().put("name", name).finish()).status() == 409
-    }
-  })
-}
-
 // The migrations from when a name's key still had its spaces.
 const early_steps = 11
 
-test "a name that was saved with an older key can't be listed again" {
-  // Two of each table's names are already duplicates, and the last of those has today's key.
-  saved: Sql = """
-    insert into fabric (name, name_key) values
-      ('Raw silk', 'raw silk'), ('Raw  silk', 'raw  silk'), ('Wool', 'wo ol'), ('wool', 'wool');
-    insert into skill (name, name_key, garments_needed, fabrics_needed, recent_days)
-      select name, name_key, 1, 1, 1 from fabric order by id
-    """
-
+// The database begins as that early version left it, and the server upgrades it as it starts.
+pub fn with_early_database(inserts: [Sql] = [], autostart: Bool = true, scene: fn()) {
   steps = database.Migrations.steps
-  test_db.run(main, steps[..early_steps], autostart: false, inserts: [saved], () => {
-    with db.Pool = db.new_pool(), db.Db = test_db.of_scene() {
-      for at, characters in api.inkless().chunks(100).list() {
-        key = "カ{characters.map(one => "{one}").join("")}\u{3099}{at}"
-        db.transaction(tx => tx.execute("insert into fabric (name, name_key) values ('', {key})"))
-      }
-    }
-
-    start([])
-    expect becomes_true(10s, () => admin().get("/me").end is :status(200))
-    numbered = List.filled_by(api.inkless().size.ceil_div(100), at => "ガ{at}")
-    for name in numbered + ["Raw silk", "Wool"] {
-      expect admin().post("/fabrics", json.object().put("name", name).finish()).status() == 409
-    }
-
-    for name in ["Raw silk", "Wool"] {
-      expect admin().post("/skills", skill_body(name)).status() == 409
-    }
-
-    expect admin().get("/skills").int_at("items.size") == 4
-    expect admin().put("/skills/1", skill_body("Raw silk")).status() == 204
-  })
-}
-
-test "a fabric that was saved with a twin stays taken once the twin is deleted" {
-  saved: Sql = """
-    insert into fabric (name, name_key) values ('rawsilk', 'rawsilk'), ('raw silk', 'raw silk')
-    """
-
-  test_db.run(main, database.Migrations.steps[..early_steps], inserts: [saved], () => {
-    expect fabric_names() == ["rawsilk", "raw silk"]
-    expect admin().delete("/fabrics/1").status() == 204
-    expect ["raw silk", "rawsilk"].all(name => try_adding_fabric(name).status() == 409)
-    expect admin().delete("/fabrics/2").status() == 204
-    expect try_adding_fabric("raw silk").status() == 201
-  })
-}
-
-test "a skill that was saved with a twin stays taken once the twin is deleted or renamed" {
-  saved: Sql = """
-    insert into skill (name, name_key, garments_needed, fabrics_needed, recent_days)
-      select name, name, 1, 1, 1
-      from unnest(array['blind hem', 'blindhem', 'back seam', 'back  seam']) name
-    """
-
-  test_db.run(main, database.Migrations.steps[..early_steps], inserts: [saved], () => {
-    expect admin().delete("/skills/2").status() == 204
-    expect admin().post("/skills", skill_body("blind hem")).status() == 409
-
-    expect admin().put("/skills/3", skill_body("seam")).status() == 204
-    expect admin().post("/skills", skill_body("back  seam")).status() == 409
-    expect admin().put("/skills/3", skill_body("back seam")).status() == 409
-    expect admin().put("/skills/99", skill_body("back seam")).status() == 404
-    expect admin().put("/skills/4", skill_body("back seam")).status() == 204
-  })
-}
-
-test "nothing can be given a name that's invisible" {
-  with_server(() => {
-    skills = [add_skill("hem")]
-    for (path, body) in [
-      ("/accounts", `{"name":"\u200b","role":"student"}`),
-      ("/fabrics", `{"name":"\u200b"}`),
-      ("/skills", skill_body("\u{200B}")),
-      ("/patterns", pattern_body(1, "\u{200B}", skills, requires: [])),
-      ("/patterns", pattern_body(1, "yukata", skills, requires: []).replace("part 1", "\u{200B}")),
-    ] {
-      reply = admin().post(path, body)
-      expect reply.status() == 400 and reply.contains("not be blank")
-    }
-  })
-}
-
-// ## Patterns
-
-test "a part that was saved with an invisible name is still listed" {
-  with_server(() => {
-    add_course()
-    with db.Pool = db.new_pool(), db.Db = test_db.of_scene() {
-      db.transaction(tx => tx.execute("update part set name = chr(8203)"))
-    }
-
-    expect admin().get("/patterns").text_at("items.0.parts.0.name") == "\u{200B}"
-  })
+  test_db.run(main, steps[..early_steps], autostart: autostart, inserts: inserts, scene)
 }
 
 // ## Garments
@@ -1131,22 +1016,6 @@ test "deleting an unused fabric frees the names that came to it through two merg
   })
 }
 
-// These two were duplicates when keys last changed, so the second kept its old key.
-test "a merged name that was saved with an older key stays taken once its twin is deleted" {
-  saved: Sql = """
-    insert into fabric (name, name_key) values ('Raw silk', 'raw silk'), ('Raw  silk', 'raw  silk')
-    """
-
-  test_db.run(main, database.Migrations.steps[..early_steps], inserts: [saved], () => {
-    kept = add_fabric("habutai")
-    expect merge(2, into: kept).status() == 204 and admin().delete("/fabrics/1").status() == 204
-    (reply, usual) = (try_adding_fabric("Raw  silk"), try_adding_fabric("habutai"))
-    expect reply.status() == 409 and reply.body == usual.body
-    expect admin().delete("/fabrics/{kept}").status() == 204
-    expect try_adding_fabric("Raw  silk").status() == 201
-  })
-}
-
 test "the database refuses to list a merged entry again, or to leave one merged into another" {
   with_course(() => {
     expect add_fabric("wool") == wool and merge(cotton, into: silk).status() == 204
@@ -1210,24 +1079,6 @@ test "an undated mark that races a withdrawal is either saved first or refused" 
     expect (statuses, sato.get("/garments/{id}/marks").int_at("items.size"))
       == if statuses.0 == 201 { ((201, 204), 2) } else { ((400, 204), 1) }
     expect mark(sato, id).text_at("field") == "sewn_at"
-  })
-}
-
-test "of two fabrics that are added under the same name at once, one is refused" {
-  with_course(() => {
-    fabrics = at_once(() => try_adding_fabric("raw silk"), () => try_adding_fabric("rawsilk"))
-    expect fabrics is (201, 409) | (409, 201)
-  })
-}
-
-test "a skill can't be renamed to a name that's added at the same time" {
-  with_course(() => {
-    statuses = at_once(
-      () => admin().put("/skills/{hem}", skill_body("blind hem")),
-      () => admin().post("/skills", skill_body("blindhem")),
-    )
-
-    expect statuses is (204, 409) | (409, 201)
   })
 }
 
@@ -1437,8 +1288,6 @@ fn body_of_pattern(pattern: model.Pattern) -> Text {
     .put("requires", pattern.requires)
     .finish()
 }
-
-fn pick<T: Copy>(edit rng: random.Rng, items: [T]) -> T { items[rng.below(items.size)] }
 
 fn Term.person(self, student: model.Student) -> Person {
   @people.first_where(person => person.id == student.id) else panic("each student has a client")
@@ -1921,119 +1770,6 @@ test "through a term in which fabrics are merged, the server agrees with the mod
     ] {
       expect term.seen.has(event)
     }
-  })
-}
-
-// ## Names from an earlier version
-
-// Each list spells one name, in ways that some earlier version took for different names.
-const spellings: List<List<Text>> = [
-  ["rawsilk", "raw silk", "Raw  silk", "raw\u{200B}silk"],
-  ["blind hem", "blind\them", "ＢＬＩＮＤ ＨＥＭ", "blindhem"],
-  ["大島紬", "大島\u{3000}紬", "大 島 紬"],
-  ["wool", "wo\u{AD}ol"],
-]
-
-// A skill or a fabric. `kept` is its own id, or that of the fabric that it has been merged into.
-data Entry { id: Int, name: Text, kept: Int }
-
-// `path` says whether these are the skills or the fabrics.
-data Register { path: Text, entries: List<Entry>, rng: random.Rng, seen: Set<Text> = Set() }
-
-fn Register.some_name(edit self) -> Text { pick(edit @rng, pick(edit @rng, spellings)) }
-
-fn Register.listed(self) -> List<Entry> { @entries.filter(entry => entry.kept == entry.id) }
-
-fn Register.is_taken(self, name: Text, except: Int? = none) -> Bool {
-  alike = spellings.first_where(ways => ways.has(name)) else panic("it was drawn from these")
-  @entries.any(entry => entry.id != except and alike.has(entry.name))
-}
-
-fn Register.add(edit self) {
-  name = @some_name()
-  reply = if @path == "/skills" {
-    admin().post(@path, skill_body(name))
-  } else {
-    try_adding_fabric(name)
-  }
-
-  expect reply.status() == if @is_taken(name) { 409 } else { 201 }
-  @seen.add("add {reply.status()}")
-  if reply.status() == 201 {
-    @entries.push(Entry { id: reply.int_at("id"), name, kept: reply.int_at("id") })
-  }
-}
-
-fn Register.delete(edit self, id: Int) {
-  expect admin().delete("{@path}/{id}").status() == 204
-  @entries.retain(entry => entry.kept != id)
-}
-
-fn Register.rename(edit self, renamed: Entry) {
-  var name = @some_name()
-  while name == renamed.name { name = @some_name() }
-  status = admin().put("/skills/{renamed.id}", skill_body(name)).status()
-  expect status == if @is_taken(name, except: renamed.id) { 409 } else { 204 }
-  @seen.add("rename {status}")
-  for edit entry in @entries {
-    if entry.id == renamed.id and status == 204 { entry.name = name }
-  }
-}
-
-fn Register.merge(edit self, id: Int) {
-  into = @rng.choice(@listed().filter(entry => entry.id != id))?.id else return
-  expect merge(id, into).status() == 204
-  @seen.add("merge")
-  for edit entry in @entries {
-    if entry.kept == id { entry.kept = into }
-  }
-}
-
-// Saves every spelling, in a random order. Its key is the spelling itself, or has nothing to do
-// with it, since an earlier version's rule could have been anything.
-fn Register.save_old_names(edit self) {
-  var names = spellings.flat_map(ways => copy ways)
-  @rng.shuffle(edit names)
-  with db.Pool = db.new_pool(), db.Db = test_db.of_scene() {
-    for at, name in names {
-      key = if @rng.below(4) > 0 { copy name } else { "key {at}" }
-      db.transaction(tx => {
-        tx.execute("insert into fabric (name, name_key) values ({name}, {key})")
-        tx.execute("""
-          insert into skill (name, name_key, garments_needed, fabrics_needed, recent_days)
-          values ({name}, {key}, 1, 1, 1)
-          """)
-      })
-
-      @entries.push(Entry { id: at + 1, name, kept: at + 1 })
-    }
-  }
-}
-
-test "after an upgrade, a name is refused exactly when it matches another entry's" {
-  (path, seed) = (each("/skills", "/fabrics"), each(1..=4))
-  test_db.run(main, database.Migrations.steps[..early_steps], autostart: false, () => {
-    var register = Register { path, entries: [], rng: random.new(u64(seed)) }
-    register.save_old_names()
-    start([])
-    expect becomes_true(10s, () => admin().get("/me").end is :status(200))
-
-    for _ in 0..120 {
-      listed = register.listed()
-      shown = admin().get(path)
-      expect List.filled_by(shown.int_at("items.size"), at => shown.text_at("items.{at}.name"))
-        == listed.map(entry => copy entry.name)
-
-      match (register.rng.below(6), register.rng.choice(listed)) {
-        (0, some(entry)) => register.delete(entry.id)
-        (1 | 2, some(entry)) if path == "/skills" => register.rename(entry)
-        (1, some(entry)) => register.merge(entry.id)
-        else => register.add()
-      }
-    }
-
-    own: List<Text> = if path == "/skills" { ["rename 204", "rename 409"] } else { ["merge"] }
-    for event in own + ["add 201", "add 409"] { expect register.seen.has(event) }
   })
 }
 
