@@ -4,7 +4,7 @@ import random
 import sql
 import tasks
 import server/db
-import server/scenarios { Reply, TestClient, as_user }
+import server/scenarios { Reply, TestClient, as_user, day, kill, start, wait }
 import server/test_db
 import ./main { admin_token }
 import ./model
@@ -174,7 +174,14 @@ pub fn expect_plan(
   expect plan_of(teacher, student) == model.Plan { student_id: student.id, garments, blocked }
 }
 
-// ## Calls at the same time
+// ## Time
+
+// Time passes quickest while the server is off.
+pub fn let_days_pass(days: Int) {
+  kill()
+  wait(day * days)
+  start([])
+}
 
 // Returns both statuses. A test that calls this runs many times, with the calls in another order.
 pub fn at_once(first: fn() -> Reply, second: fn() -> Reply) -> (Int, Int) {
