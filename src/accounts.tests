@@ -1,6 +1,7 @@
 import server/scenarios { anonymous }
-import ./calls { add_person, admin, with_token }
+import ./calls { add_person, admin, collar, cotton, pass, with_token }
 import ./main { with_server }
+import ./usual_school { add_student_with, with_school }
 
 with main
 
@@ -44,5 +45,27 @@ test "the admin's account can't be closed or given a second token" {
   with_server(() => {
     expect admin().delete("/accounts/1").text_at("code") == "is_admin"
     expect admin().post("/accounts/1/token", "").text_at("code") == "is_admin"
+  })
+}
+
+test "a student who has left is in no group and has no progress, but their work is kept" {
+  with_school((sato, aiko) => {
+    id = pass(sato, aiko, cotton, [collar])
+    ben = add_student_with(sato, "ben", mastered: [collar])
+    expect admin().delete("/accounts/{aiko.id}").status() == 204
+    for query in [
+      "",
+      "?student_id={aiko.id}&student_id={ben.id}&student_id={ben.id}&student_id=1",
+    ] {
+      expect sato.get("/lesson-groups{query}").json_at("groups")
+        == `[{"skill_id":2,"skill":"hem","students":[{"id":4,"name":"ben"}]}]`
+    }
+
+    expect sato.get("/lesson-groups?student_id={aiko.id}").json_at("groups") == "[]"
+    expect sato.get("/students/{aiko.id}/progress").status() == 404
+    expect sato.get("/students/{aiko.id}/plan").status() == 404
+    expect aiko.client.get("/garments/{id}/marks").status() == 401
+    expect sato.get("/garments?student_id={aiko.id}").int_at("items.0.id") == id
+    expect sato.get("/garments/{id}/marks").int_at("items.size") == 1
   })
 }

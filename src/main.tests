@@ -10,9 +10,9 @@ import server/test_db
 import server/two_worlds
 import ./calls {
   Person, Work, add_fabric, add_pattern, add_person, add_yearly_skill, admin, at_once, begin,
-  collar, collar_counts, cotton, database_refusal, expect_plan, fabric_names, hem, hitoe,
-  let_days_pass, lining, mark, merge, on_yukata, pass, pattern_body, pick, plan_of, progress_of,
-  resewing, sewing, silk, skill_body, tally, try_adding_fabric, wool, yukata,
+  collar, collar_counts, cotton, database_refusal, expect_plan, fabric_names, hem, hitoe, lining,
+  mark, merge, on_yukata, pass, pattern_body, pick, plan_of, progress_of, resewing, sewing, silk,
+  skill_body, try_adding_fabric, wool, yukata,
 }
 import ./model
 import ./random_term { Term, begin_term, body_of_skill, model_pattern, unsaved }
@@ -29,152 +29,6 @@ const early_steps = 11
 pub fn with_early_database(inserts: [Sql] = [], autostart: Bool = true, scene: fn()) {
   steps = database.Migrations.steps
   test_db.run(main, steps[..early_steps], autostart: autostart, inserts: inserts, scene)
-}
-
-// ## The grid
-
-test "the grid pools each student's garments by skill" {
-  with_school((sato, aiko) => {
-    ben = add_person("ben", "student")
-    _ = pass(sato, aiko, cotton, [collar, hem])
-    _ = pass(sato, aiko, silk, [collar])
-    for fabric in [cotton, silk] { _ = pass(sato, ben, fabric, [collar, hem]) }
-
-    reply = sato.get("/grid")
-    expect reply.int_at("items.size") == 2 and reply.text_at("skills.1.name") == "hem"
-    expect reply.json_at("items.0")
-      == `{"student_id":3,"name":"aiko","next_pattern_id":2,"is_ready":false,"weaknesses":[2],`
-        + `"cells":[{"skill_id":1,"garments":2,"fabrics":2,"is_mastered":true},`
-        + `{"skill_id":2,"garments":1,"fabrics":1,"is_mastered":false},`
-        + `{"skill_id":3,"garments":0,"fabrics":0,"is_mastered":false}]}`
-    expect reply.json_at("items.1.is_ready") == "true"
-    expect aiko.client.get("/grid").status() == 403
-  })
-}
-
-test "the grid comes in pages, and leaves out students who have left" {
-  with_school((sato, aiko) => {
-    for name in ["ben", "chie"] { _ = add_person(name, "student") }
-    expect admin().delete("/accounts/{aiko.id}").status() == 204
-    first = sato.get("/grid?limit=1")
-    expect first.text_at("items.0.name") == "ben"
-    expect sato.get("/grid?after={first.text_at("next")}").text_at("items.0.name") == "chie"
-  })
-}
-
-test "evidence grows old from when it was sewn" {
-  with_school((sato, aiko) => {
-    _ = pass(sato, aiko, cotton, [collar])
-    id = begin(sato, aiko).int_at("id")
-    expect mark(sato, id, Work { fabric_id: silk, sewn_at: Clock.now() - day * 89 }).status() == 201
-    expect collar_counts(sato) == (2, 2)
-    let_days_pass(2)
-    expect collar_counts(sato) == (1, 1)
-    let_days_pass(89)
-    expect collar_counts(sato) == (0, 0)
-  })
-}
-
-// ## A student's progress
-
-test "a student sees what stands between them and the next garment" {
-  with_school((sato, aiko) => {
-    _ = pass(sato, aiko, cotton, [collar, hem])
-    _ = pass(sato, aiko, cotton, [hem])
-    id = pass(sato, aiko, silk, [collar])
-    expect mark(sato, id, Work { skill_id: hem, fabric_id: silk, help: "hands_on" }).status() == 201
-
-    reply = aiko.client.get("/students/{aiko.id}/progress")
-    expect reply.json_at("next_pattern") == `{"id":2,"name":"hitoe","requires":[1,2]}`
-    expect reply.json_at("is_ready") == "false" and reply.json_at("weaknesses") == "[2]"
-    expect reply.contains(
-      `"name":"hem","is_mastered":false,"garments":2,"fabrics":1,"more_garments":0,"more_fabrics":1`
-    )
-    expect reply.text_at("skills.1.marks.0.counts_until").starts_with("2027-05-30")
-    expect reply.json_at("skills.1.marks.2")
-      == `{"id":5,"garment_id":3,"fabric_id":2,"score":90,"verdict":"aided"}`
-  })
-}
-
-test "a student's progress is shown to teachers, and to no other student" {
-  with_school((sato, aiko) => {
-    _ = pass(sato, aiko, cotton, [collar])
-    path = "/students/{aiko.id}/progress"
-    expect sato.get(path).body == aiko.client.get(path).body
-    expect add_person("ben", "student").client.get(path).status() == 404
-  })
-}
-
-test "a student is judged by the numbers that the school set for the skill" {
-  with_school((sato, aiko) => {
-    expect admin().put("/skills/{collar}", skill_body("collar", 3, 2, 30)).status() == 204
-    expect tally(aiko, collar) == (0, 0, 3, 2)
-    for fabric in [cotton, silk] { _ = pass(sato, aiko, fabric, [collar, hem]) }
-    expect tally(aiko, collar) == (2, 2, 1, 0)
-    expect begin(sato, aiko, hitoe).text_at("code") == "skills_missing"
-
-    // A third collar is too old, until the school takes older work.
-    id = begin(sato, aiko).int_at("id")
-    expect mark(sato, id, Work { sewn_at: Clock.now() - day * 31 }).status() == 201
-    expect begin(sato, aiko, hitoe).text_at("code") == "skills_missing"
-
-    expect admin().put("/skills/{collar}", skill_body("collar", 2, 3, 32)).status() == 204
-    expect collar_counts(sato) == (3, 2) and tally(aiko, collar) == (3, 2, 0, 1)
-    expect begin(sato, aiko, hitoe).text_at("code") == "skills_missing"
-
-    expect admin().put("/skills/{collar}", skill_body("collar", 3, 2, 32)).status() == 204
-    expect tally(aiko, collar) == (3, 2, 0, 0)
-    expect begin(sato, aiko, hitoe).status() == 201
-  })
-}
-
-// ## Lesson groups
-
-test "teachers get groups that share a weakness, without those who are ready" {
-  with_school((sato, aiko) => {
-    for name in ["ben", "chie", "dai"] { _ = add_student_with(sato, name, mastered: [collar]) }
-    _ = add_student_with(sato, "emi", mastered: [hem])
-    _ = add_student_with(sato, "fumi", mastered: [])
-    _ = add_student_with(sato, "goro", mastered: [collar, hem])
-
-    expect sato.get("/lesson-groups").json_at("groups")
-      == `[{"skill_id":2,"skill":"hem","students":`
-        + `[{"id":4,"name":"ben"},{"id":5,"name":"chie"},{"id":6,"name":"dai"}]},`
-        + `{"skill_id":1,"skill":"collar","students":[{"id":7,"name":"emi"},{"id":8,"name":"fumi"}]}]`
-    expect sato.get("/lesson-groups?size=2").int_at("groups.size") == 3
-    expect sato.get("/lesson-groups?size=9").status() == 400
-    expect aiko.client.get("/lesson-groups").status() == 403
-  })
-}
-
-test "groups can be limited to the students who are present" {
-  with_school((sato, _) => {
-    students = ["ben", "chie", "dai"].map(name => add_student_with(sato, name, mastered: [collar]))
-    reply = sato.get("/lesson-groups?student_id={students[0].id}&student_id={students[2].id}")
-    expect reply.json_at("groups.0.students") == `[{"id":4,"name":"ben"},{"id":6,"name":"dai"}]`
-  })
-}
-
-test "a student who has left is in no group and has no progress, but their work is kept" {
-  with_school((sato, aiko) => {
-    id = pass(sato, aiko, cotton, [collar])
-    ben = add_student_with(sato, "ben", mastered: [collar])
-    expect admin().delete("/accounts/{aiko.id}").status() == 204
-    for query in [
-      "",
-      "?student_id={aiko.id}&student_id={ben.id}&student_id={ben.id}&student_id=1",
-    ] {
-      expect sato.get("/lesson-groups{query}").json_at("groups")
-        == `[{"skill_id":2,"skill":"hem","students":[{"id":4,"name":"ben"}]}]`
-    }
-
-    expect sato.get("/lesson-groups?student_id={aiko.id}").json_at("groups") == "[]"
-    expect sato.get("/students/{aiko.id}/progress").status() == 404
-    expect sato.get("/students/{aiko.id}/plan").status() == 404
-    expect aiko.client.get("/garments/{id}/marks").status() == 401
-    expect sato.get("/garments?student_id={aiko.id}").int_at("items.0.id") == id
-    expect sato.get("/garments/{id}/marks").int_at("items.size") == 1
-  })
 }
 
 // ## A student's plan
