@@ -6,7 +6,7 @@ import ./calls {
   pattern_body, silk,
 }
 import ./main
-import ./usual_school { add_student_with, with_course }
+import ./schools { add_student_with, with_course }
 
 with main
 

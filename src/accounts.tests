@@ -1,7 +1,7 @@
 import server/scenarios { anonymous }
 import ./calls { add_person, admin, collar, cotton, pass, with_token }
 import ./main { with_server }
-import ./usual_school { add_student_with, with_school }
+import ./schools { add_student_with, with_school }
 
 with main
 
@@ -38,6 +38,18 @@ test "a token ends when it's replaced, or when its account is closed" {
     expect admin().delete("/accounts/{sato.id}").status() == 204
     expect sato.client.get("/me").status() == 401
     expect admin().post("/accounts/{sato.id}/token", "").status() == 404
+  })
+}
+
+test "a token outlasts the account of the head who issued it" {
+  with_server(() => {
+    (sato, mori) = (add_person("sato", "teacher"), add_person("mori", "head"))
+    issued = mori.client.post("/accounts/{sato.id}/token", "").text_at("token")
+    expect sato.client.get("/me").status() == 401
+
+    expect admin().delete("/accounts/{mori.id}").status() == 204
+    expect mori.client.get("/me").status() == 401
+    expect with_token("sato", issued).get("/me").text_at("name") == "sato"
   })
 }
 

@@ -2,7 +2,7 @@
 import server/scenarios { TestClient, anonymous, day }
 import ./calls { begin }
 import ./main
-import ./usual_school { with_school, with_short_course }
+import ./schools { with_collar_course, with_school, with_short_course }
 
 pub fn inkless() -> List<Char> {
   var found: List<Char> = ['\u{2800}']  // Braille's blank is listed as a symbol.
@@ -74,6 +74,15 @@ test "a misspelled query parameter is refused, once the caller has been let in" 
   })
 }
 
+test "an unknown query parameter is refused before a missing student or garment is" with main {
+  with_collar_course((sato, _) => {
+    for path in ["/students/999/plan", "/garments/999/marks"] {
+      expect sato.get(path).status() == 404
+      expect_refused_parameter(sato, "{path}?x=1", "x")
+    }
+  })
+}
+
 // The names that a GET takes, by README.md. One that's added later is taken to be a list.
 table parameters_of(route: Str) -> Str {
   "/me" or "/healthz" or "/students/:id/progress" => ""
@@ -122,6 +131,20 @@ test "each route that takes query parameters takes just its own" with main {
         status = client.get(path).status()
         if status is 401 | 403 { expect client.get("{path}?page=2").status() == status }
       }
+    }
+  })
+}
+
+// ## Paging
+
+test "a list comes in pages of 1 to 100 items, and the last has no `next`" with main {
+  with_collar_course((sato, _) => {
+    first = sato.get("/fabrics?limit=2")
+    expect first.json_at("items") == `[{"id":1,"name":"cotton"},{"id":2,"name":"momen"}]`
+    expect sato.get("/fabrics?limit=2&after={first.text_at("next")}").body
+      == `{"items":[{"id":3,"name":"wool"}]}`
+    for query in ["limit=0", "limit=101", "limit=1&limit=2"] {
+      expect_refused_parameter(sato, "/fabrics?{query}", "limit")
     }
   })
 }

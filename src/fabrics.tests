@@ -8,7 +8,7 @@ import ./calls {
 import ./main { with_server }
 import ./model
 import ./random_term { Term, begin_term }
-import ./usual_school { with_course, with_school }
+import ./schools { with_course, with_school }
 
 with main
 

@@ -7,7 +7,7 @@ import ./calls {
 }
 import ./main { with_server }
 import ./model
-import ./usual_school { with_school }
+import ./schools { with_collar_course, with_school }
 
 with main
 
@@ -217,5 +217,29 @@ test "senior students keep their place as the course changes, and see what's rea
     expect tally(aiko, hem) == (3, 2, 0, 1)
     expect mark(teacher, her_hitoe, Work { ..work, fabric_id: silk }).status() == 201
     expect tally(aiko, hem) == (3, 3, 0, 0) and progress_of(aiko).skills[hem - 1].is_mastered
+  })
+}
+
+test "a pattern is kept once it's been marked, and takes its student along when it's moved" {
+  with_collar_course((sato, _) => {
+    (ben, aiko) = (add_person("ben", "student"), add_person("aiko", "student"))
+    expect begin(sato, ben).status() == 201
+    for fabric in [cotton, wool] { _ = pass(sato, aiko, fabric, [collar]) }
+    her_hitoe = begin(sato, aiko, hitoe).int_at("id")
+    expect mark(sato, her_hitoe).status() == 201
+
+    for id in 1..=3 { expect sato.post("/marks/{id}/withdraw", "").status() == 204 }
+    expect sato.delete("/garments/{her_hitoe}").status() == 409
+    expect begin(sato, aiko, hitoe).status() == 201
+    expect progress_of(aiko).next_pattern?.id == awase
+    expect begin(sato, aiko, awase).text_at("code") == "skills_missing"
+
+    moved = pattern_body(40, "hitoe", [collar], requires: [collar])
+    expect admin().put("/patterns/{hitoe}", moved).status() == 204
+    shown = progress_of(aiko)
+    expect shown.next_pattern is none and not shown.is_ready and shown.weaknesses == [collar]
+    expect begin(sato, aiko, awase).text_at("code") == "skills_missing"
+    expect progress_of(ben).next_pattern?.id == awase
+    expect begin(sato, ben, hitoe).text_at("code") == "not_next"
   })
 }

@@ -4,7 +4,7 @@ import ./calls {
   silk,
 }
 import ./main
-import ./usual_school { with_school }
+import ./schools { with_school }
 
 with main
 

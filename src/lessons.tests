@@ -1,6 +1,6 @@
 import ./calls { collar, hem }
 import ./main
-import ./usual_school { add_student_with, with_school }
+import ./schools { add_student_with, with_school }
 
 with main
 

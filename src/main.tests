@@ -1,12 +1,12 @@
 // Runs the real server beside an empty database. Each subject's tests are beside its module, and
-// they share the requests in calls.tests and the school in usual_school.tests.
+// they share the requests in calls.tests and the schools in schools.tests.
 import sql
 import server/access_test { Customer }
 import server/db { Schema }
 import server/request_search
 import server/test_db
 import ./access { set_up_student }
-import ./usual_school { with_course }
+import ./schools { with_course }
 
 with main
 

@@ -2,13 +2,13 @@ import tasks
 import server/scenarios { day }
 import server/test_db
 import ./calls {
-  Work, add_person, admin, at_once, awase, begin, collar, collar_counts, cotton, database_refusal,
-  hem, hitoe, lining, mark, pass, pattern_body, pick, progress_of, silk, yukata,
+  Person, Work, add_person, admin, at_once, awase, begin, collar, collar_counts, cotton,
+  database_refusal, hem, hitoe, lining, mark, pass, pattern_body, pick, progress_of, silk, yukata,
 }
 import ./main { with_server }
 import ./model
 import ./random_term { Term, begin_term }
-import ./usual_school { with_school, with_short_course }
+import ./schools { with_collar_course, with_school, with_short_course }
 
 with main
 
@@ -225,6 +225,11 @@ test "two teachers who withdraw a mark at once both succeed" {
 
 // ## Correcting a mark
 
+// Returns each mark's score, with its verdict.
+fn collar_verdicts(student: Person) -> List<(Int, Text)> {
+  progress_of(student).skills[0].marks.map(one => (one.score, copy one.verdict))
+}
+
 test "correcting an old mark doesn't hide a later failure" {
   with_short_course((sato, ben) => {
     (id, first_sewn) = (begin(sato, ben).int_at("id"), Clock.now() - day * 10)
@@ -242,14 +247,32 @@ test "correcting an old mark doesn't hide a later failure" {
 
     expect sato.get("/garments/{id}/marks").int_at("items.size") == 3
     expect mark(sato, id, Work { score: 85, sewn_at: first_sewn }).status() == 201
-    expect progress_of(ben).skills[0].marks.map(one => (one.score, copy one.verdict))
-      == [(40, "below_pass"), (85, "resewn")]
+    expect collar_verdicts(ben) == [(40, "below_pass"), (85, "resewn")]
     expect begin(sato, ben, hitoe).text_at("code") == "skills_missing"
 
     // Another part, and the same part of another garment, still need no date.
     expect mark(sato, id, Work { skill_id: hem, score: 85 }).status() == 201
     expect mark(sato, begin(sato, ben).int_at("id"), Work { score: 85 }).status() == 201
     expect progress_of(ben).is_ready
+  })
+}
+
+test "a correction that's entered before the withdrawal is dated now, until it's entered again" {
+  with_collar_course((sato, _) => {
+    ben = add_person("ben", "student")
+    (id, first_sewn) = (begin(sato, ben).int_at("id"), Clock.now() - day * 10)
+    slip = mark(sato, id, Work { score: 58, sewn_at: first_sewn }).int_at("id")
+    expect mark(sato, id, Work { score: 40, sewn_at: Clock.now() - day * 5 }).status() == 201
+
+    undated = mark(sato, id, Work { score: 85 })
+    expect undated.status() == 201 and sato.post("/marks/{slip}/withdraw", "").status() == 204
+    expect collar_verdicts(ben) == [(40, "below_pass"), (85, "counts")]
+    expect progress_of(ben).skills[0].garments == 1
+
+    expect sato.post("/marks/{undated.int_at("id")}/withdraw", "").status() == 204
+    expect mark(sato, id, Work { score: 85, sewn_at: first_sewn }).status() == 201
+    expect collar_verdicts(ben) == [(40, "below_pass"), (85, "resewn")]
+    expect progress_of(ben).skills[0].garments == 0
   })
 }
 

@@ -10,7 +10,7 @@ import ./calls {
   skill_body, try_adding_fabric, wool,
 }
 import ./main { with_early_database, with_server }
-import ./usual_school { add_course, with_course }
+import ./schools { add_course, with_course }
 
 with main
 
@@ -152,6 +152,21 @@ test "a skill that was saved with a twin stays taken once the twin is deleted or
 }
 
 // These two were duplicates when keys last changed, so the second kept its old key.
+test "of two skills that were saved as twins, just one can be changed without being renamed" {
+  saved: Sql = """
+    insert into skill (name, name_key, garments_needed, fabrics_needed, recent_days)
+      select name, name, 2, 2, 90 from unnest(array['a b', 'a  b']) name
+    """
+
+  with_early_database([saved], () => {
+    expect admin().put("/skills/1", skill_body("a b", days: 30)).status() == 204
+    before = admin().get("/skills")
+    expect before.int_at("items.0.recent_days") == 30
+    expect admin().put("/skills/2", skill_body("a  b", days: 30)).status() == 409
+    expect admin().get("/skills").body == before.body
+  })
+}
+
 test "a merged name that was saved with an older key stays taken once its twin is deleted" {
   saved: Sql = """
     insert into fabric (name, name_key) values ('Raw silk', 'raw silk'), ('Raw  silk', 'raw  silk')

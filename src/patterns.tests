@@ -1,6 +1,6 @@
 import ./calls { add_person, admin, awase, collar, hem, lining, pattern_body, yukata }
 import ./main { with_server }
-import ./usual_school { add_course }
+import ./schools { add_course }
 
 with main
 

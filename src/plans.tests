@@ -2,13 +2,13 @@ import tasks
 import server/scenarios { TestClient, anonymous, day, move_clock, wait }
 import ./calls {
   Person, Work, add_fabric, add_pattern, add_person, add_yearly_skill, admin, begin, collar, cotton,
-  expect_plan, hem, hitoe, lining, mark, on_yukata, pass, pattern_body, pick, plan_of, progress_of,
-  resewing, sewing, silk, skill_body, wool, yukata,
+  expect_plan, hem, hitoe, lining, mark, merge, on_yukata, pass, pattern_body, pick, plan_of,
+  progress_of, resewing, sewing, silk, skill_body, wool, yukata,
 }
 import ./main { with_server }
 import ./model
 import ./random_term { Term, begin_term, body_of_skill, model_pattern, unsaved }
-import ./usual_school { with_school, with_short_course }
+import ./schools { with_collar_course, with_school, with_short_course }
 
 with main
 
@@ -212,6 +212,26 @@ test "a plan says how long to wait before a sewing that wouldn't last until its 
     expect mark(sato, id, Work { skill_id: collar }).int_at("id") == 2
     expect sewings_for(aiko, "?days=60")
       == `[{"skill_id":1,"fabric_id":1,"is_resewing":true,"risks_mark_id":2,"wait_days":30}]`
+  })
+}
+
+test "a plan for after her marks have lapsed has her wait, and risks the marks that count today" {
+  with_collar_course((sato, momen) => {
+    chie = add_person("chie", "student")
+    (first, second) = (pass(sato, chie, cotton, [collar]), pass(sato, chie, momen, [collar]))
+    expect merge(momen, into: cotton).status() == 204
+
+    in_cotton = resewing(collar, cotton, risks_mark_id: 1)
+    in_wool = resewing(collar, wool, risks_mark_id: 2)
+    sooner = plan_of(sato, chie, "?days=29")
+    expect sooner.garments == [on_yukata(second, [in_wool])] and sooner.blocked.is_empty()
+
+    later = plan_of(sato, chie, "?days=31")
+    expect later.blocked.is_empty()
+    expect later.garments == [
+      on_yukata(first, [model.Sewing { ..in_cotton, wait_days: 1 }]),
+      on_yukata(second, [model.Sewing { ..in_wool, wait_days: 1 }]),
+    ]
   })
 }
 

@@ -4,7 +4,7 @@ import ./calls {
   skill_body, tally,
 }
 import ./main
-import ./usual_school { with_school }
+import ./schools { with_school }
 
 // ## How many more garments
 

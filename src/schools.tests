@@ -1,8 +1,8 @@
-// The school that most tests of the whole server run in.
+// The schools that tests of several subjects run in.
 import server/scenarios { TestClient }
 import ./calls {
   Person, add_fabric, add_pattern, add_person, add_skill, admin, awase, collar, cotton, hem, hitoe,
-  lining, pass, pattern_body, silk, skill_body, yukata,
+  lining, pass, pattern_body, silk, skill_body, wool, yukata,
 }
 import ./main { with_server }
 
@@ -54,4 +54,19 @@ pub fn add_student_with(teacher: TestClient, name: Str, mastered: [Int]) -> Pers
   student = add_person(name, "student")
   for fabric in [cotton, silk] { _ = pass(teacher, student, fabric, mastered) }
   student
+}
+
+// Runs a scene with a teacher and the id of momen, which is listed between cotton and wool. Each
+// pattern has just a collar, which needs two garments and two fabrics in 30 days.
+pub fn with_collar_course(scene: fn(TestClient, Int)) {
+  with_server(() => {
+    expect admin().post("/skills", skill_body("collar", days: 30)).int_at("id") == collar
+    expect add_fabric("cotton") == cotton
+    momen = add_fabric("momen")
+    expect add_fabric("wool") == wool
+    expect add_pattern(10, "yukata", [collar], requires: []) == yukata
+    expect add_pattern(20, "hitoe", [collar], requires: [collar]) == hitoe
+    expect add_pattern(30, "awase", [collar], requires: [collar]) == awase
+    scene(add_person("sato", "teacher").client, momen)
+  })
 }
