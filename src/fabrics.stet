@@ -38,7 +38,7 @@ fn delete_fabric(head: Head, edit tx: Tx, id: Int) {
 
 data Merge is Json { into: Int }
 
-// Marks stay as they are, and standings.stet reads each as work in the kept fabric.
+// Marks stay as they are, and school_records.stet reads each as work in the kept fabric.
 fn merge_fabric(head: Head, edit tx: Tx, id: Int, body: http.Later<Merge>) {
   merged = error.found(tx.find<Fabric>(access.fabrics(), id))
   kept = error.check_field(

@@ -10,7 +10,7 @@ import server/verbs { Verbs }
 import ./access { Pattern, Student, Teacher }
 import ./api { Added, Only, Paging }
 import ./readiness { Standing }
-import ./standings
+import ./school_records
 
 pub fn add_routes(edit router: http.Router<Text>) {
   router.read("GET /garments", list_garments)
@@ -43,8 +43,8 @@ fn begin_garment(teacher: Teacher, edit tx: Tx, new: NewGarment) -> Created<Adde
   }
 
   // Nobody who is ready is held back, once their work has been read.
-  claim save_garment called or not any standings.load_history returned history {
-    any standings.load_syllabus returned syllabus {
+  claim save_garment called or not any school_records.load_history returned history {
+    any school_records.load_syllabus returned syllabus {
       any Tx.find<Pattern> returned some(pattern) {
         history.standing(syllabus).refusal(syllabus.course, pattern.id) is none
       }
@@ -65,8 +65,8 @@ fn begin_garment(teacher: Teacher, edit tx: Tx, new: NewGarment) -> Created<Adde
     "must be a pattern's",
   )
 
-  syllabus = standings.load_syllabus(edit tx)
-  history = standings.load_history(edit tx, access.all_work(teacher), student)
+  syllabus = school_records.load_syllabus(edit tx)
+  history = school_records.load_history(edit tx, access.all_work(teacher), student)
   if history.standing(syllabus).refusal(syllabus.course, pattern.id) is some(refusal) {
     fail match refusal {
       :not_next => error.conflict("An earlier pattern comes first.", code: "not_next")

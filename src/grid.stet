@@ -6,7 +6,7 @@ import server/verbs { Verbs }
 import ./access { Skill, Student, Teacher }
 import ./api { Only, Paging }
 import ./mastery { Cell }
-import ./standings { History, Syllabus }
+import ./school_records { History, Syllabus }
 
 pub fn add_routes(edit router: http.Router<Text>) {
   router.with(api.long_read, group => group.query("GET /grid", show_grid))
@@ -26,8 +26,8 @@ data GridRow is Json {
 
 fn show_grid(teacher: Teacher, edit tx: Tx, _only: Only<Paging>, paging: Paging) -> Grid {
   claim if succeeds {
-    any standings.load_syllabus returned syllabus {
-      any standings.load_histories returned histories {
+    any school_records.load_syllabus returned syllabus {
+      any school_records.load_histories returned histories {
         result.skills == syllabus.skills
           and result.items.size == histories.size
           and every at, history in histories { result.items[at] == grid_row(history, syllabus) }
@@ -35,9 +35,9 @@ fn show_grid(teacher: Teacher, edit tx: Tx, _only: Only<Paging>, paging: Paging)
     }
   }
 
-  syllabus = standings.load_syllabus(edit tx)
+  syllabus = school_records.load_syllabus(edit tx)
   students = tx.page<Student>(access.students(access.all_accounts(teacher)), "id", paging.page())
-  histories = standings.load_histories(edit tx, access.all_work(teacher), students.items)
+  histories = school_records.load_histories(edit tx, access.all_work(teacher), students.items)
   items = histories.map(history => grid_row(history, syllabus))
   Grid { skills: syllabus.skills, items, next: students.next }
 }

@@ -18,15 +18,15 @@ import ./garments
 import ./marks
 import ./grid
 import ./progress
-import ./plans
-import ./lessons
-import ./standings
+import ./sewing_plan_route
+import ./lesson_groups_route
+import ./school_records
 
 // Whichever route saves a garment, its student was cleared for its pattern. That was judged from
 // their own history, and from the course, as both were read in the same transaction.
 claim before garments.save_garment(_, _, student_id, pattern_id) inside db.change {
-  any standings.load_syllabus returned syllabus {
-    any standings.load_history returned history {
+  any school_records.load_syllabus returned syllabus {
+    any school_records.load_history returned history {
       history.student.id == student_id
         and history.standing(syllabus).refusal(syllabus.course, pattern_id) is none
     }
@@ -44,8 +44,8 @@ fn add_routes(edit router: http.Router<Text>) {
   marks.add_routes(edit router)
   grid.add_routes(edit router)
   progress.add_routes(edit router)
-  plans.add_routes(edit router)
-  lessons.add_routes(edit router)
+  sewing_plan_route.add_routes(edit router)
+  lesson_groups_route.add_routes(edit router)
   router.health("/healthz", () => true)
 }
 

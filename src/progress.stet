@@ -8,7 +8,7 @@ import server/verbs { Verbs }
 import ./access { Skill, Student }
 import ./api
 import ./mastery { Attempt, Verdict }
-import ./standings { History, Syllabus }
+import ./school_records { History, Syllabus }
 
 pub fn add_routes(edit router: http.Router<Text>) {
   router.with(api.long_read, group => group.query("GET /students/:id/progress", show_progress))
@@ -48,16 +48,16 @@ data JudgedMark is Json {
 
 fn show_progress(user: MaybeStaff<Text>, edit tx: Tx, id: Int) -> Progress {
   claim if succeeds {
-    any standings.load_syllabus returned syllabus {
-      any standings.load_history returned history {
+    any school_records.load_syllabus returned syllabus {
+      any school_records.load_history returned history {
         Tx.find<Student> returned some(history.student) and result == progress_of(history, syllabus)
       }
     }
   }
 
   student = error.found(tx.find<Student>(access.students(access.visible_accounts(user)), id))
-  syllabus = standings.load_syllabus(edit tx)
-  history = standings.load_history(edit tx, access.visible_work(user), student)
+  syllabus = school_records.load_syllabus(edit tx)
+  history = school_records.load_history(edit tx, access.visible_work(user), student)
   progress_of(history, syllabus)
 }
 
@@ -104,7 +104,7 @@ spec fn is_shortfall(more: Int, so_far: Int, needed: Int) -> Bool {
 
 fn skill_progress(skill: Skill, attempts: [Attempt], now: Moment) -> SkillProgress {
   // A student is shown the same cell as their teachers are.
-  spec shown = mastery.assess(attempts, standings.standard_of(skill), now)
+  spec shown = mastery.assess(attempts, school_records.standard_of(skill), now)
   claim result.skill_id == skill.id and result.name == skill.name
   claim result.is_mastered == shown.is_mastered
   claim result.garments == shown.garments and result.fabrics == shown.fabrics
@@ -118,7 +118,7 @@ fn skill_progress(skill: Skill, attempts: [Attempt], now: Moment) -> SkillProgre
 
   // Whatever they go on to sew, they can't master the skill on fewer garments than they were told.
   claim every sewn: List<Attempt> {
-    if mastery.assess(sewn, standings.standard_of(skill), now) returns later {
+    if mastery.assess(sewn, school_records.standard_of(skill), now) returns later {
       if later.is_mastered {
         result.more_garments <= max(later.garments - result.garments, 0)
       }
@@ -129,7 +129,7 @@ fn skill_progress(skill: Skill, attempts: [Attempt], now: Moment) -> SkillProgre
   claim result.is_mastered == (result.more_garments == 0 and result.more_fabrics == 0)
 
   // Each mark is listed with its own verdict, and one that counts says for how long.
-  spec judged = mastery.verdicts(attempts, standings.standard_of(skill), now)
+  spec judged = mastery.verdicts(attempts, school_records.standard_of(skill), now)
   claim result.marks.size == judged.size
   claim every at, mark in result.marks {
     (attempt, verdict) = judged[at]
@@ -145,7 +145,7 @@ fn skill_progress(skill: Skill, attempts: [Attempt], now: Moment) -> SkillProgre
       }
   }
 
-  standard = standings.standard_of(skill)
+  standard = school_records.standard_of(skill)
   cell = mastery.assess(attempts, standard, now)
   marks = mastery.verdicts(attempts, standard, now).map(((attempt, verdict)) => {
     JudgedMark {

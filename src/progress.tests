@@ -31,7 +31,7 @@ fn sew(edit attempts: List<Attempt>, garment_id: Int, fabric_id: Int, passes: Bo
 // The best that a student can do with this many further garments is to pass on each, and to resew
 // each part that counts, every one in a fabric of its own.
 fn can_master(skill: Skill, take attempts: List<Attempt>, further: Int) -> Bool {
-  standard = standings.standard_of(skill)
+  standard = school_records.standard_of(skill)
   passed = mastery.evidence(attempts, standard, now).map(piece => piece.garment_id)
   for fabric_id, garment_id in passed + List.filled_by(further, at => 100 + at) {
     sew(edit attempts, garment_id, fabric_id)

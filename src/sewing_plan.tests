@@ -66,7 +66,7 @@ fn plan_for(
   history = History { student: Student { id: 1, name: "aiko" }, begun: patterns, attempts }
   garments =
     List.filled_by(patterns.size, at => BegunGarment { id: at + 1, pattern_id: patterns[at] })
-  plan(history, Supplies { garments, fabrics: [cotton, wool, silk] }, today, days)
+  make(history, Supplies { garments, fabrics: [cotton, wool, silk] }, today, days)
 }
 
 fn Plan.fabrics(self) -> List<List<Int>> {

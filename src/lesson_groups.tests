@@ -6,38 +6,38 @@ fn needs_of(weaknesses: [List<Int>]) -> List<Need> {
   })
 }
 
-fn planned(weaknesses: [List<Int>], size: GroupSize = 4) -> List<(Int, List<Int>)> {
-  plan(needs_of(weaknesses), size).map(group => (group.skill_id, copy group.students))
+fn grouped(weaknesses: [List<Int>], size: GroupSize = 4) -> List<(Int, List<Int>)> {
+  suggest(needs_of(weaknesses), size).map(group => (group.skill_id, copy group.students))
 }
 
-expect planned([]).is_empty() and planned([[], []]).is_empty()
+expect grouped([]).is_empty() and grouped([[], []]).is_empty()
 
 test "students practice the weakness that's most widely shared" {
-  expect planned([[1, 2], [2], [], [3, 2]]) == [(2, [0, 1, 3])]
+  expect grouped([[1, 2], [2], [], [3, 2]]) == [(2, [0, 1, 3])]
 }
 
 test "a student whose weakness nobody shares gets a lesson alone" {
-  expect planned([[1], [1], [2]]) == [(1, [0, 1]), (2, [2])]
+  expect grouped([[1], [1], [2]]) == [(1, [0, 1]), (2, [2])]
 }
 
 test "a student who would be alone gets a partner who can be spared" {
-  expect planned([[1], [1], [1, 2], [2]]) == [(1, [0, 1]), (2, [2, 3])]
+  expect grouped([[1], [1], [1, 2], [2]]) == [(1, [0, 1]), (2, [2, 3])]
 }
 
 test "among pairs, two odd ones out who share a weakness are paired" {
-  expect planned([[1], [1], [1], [1], [2], [2], [2], [1, 2]], size: 2)
+  expect grouped([[1], [1], [1], [1], [2], [2], [2], [1, 2]], size: 2)
     == [(1, [0, 1]), (1, [2, 3]), (2, [4, 5]), (2, [6, 7])]
 }
 
 test "a pair can be split to give a lone student company, unless it's all of its lesson" {
-  expect planned([[2, 1], [2], [2], [2]], size: 2) == [(2, [0, 1]), (2, [2, 3])]
-  expect planned([[2, 1], [2], [2], [2], [1]], size: 2) == [(1, [0, 4]), (2, [1, 2]), (2, [3])]
-  expect planned([[1], [2, 1], [2, 3], [3]], size: 2) == [(1, [0]), (2, [1, 2]), (3, [3])]
+  expect grouped([[2, 1], [2], [2], [2]], size: 2) == [(2, [0, 1]), (2, [2, 3])]
+  expect grouped([[2, 1], [2], [2], [2], [1]], size: 2) == [(1, [0, 4]), (2, [1, 2]), (2, [3])]
+  expect grouped([[1], [2, 1], [2, 3], [3]], size: 2) == [(1, [0]), (2, [1, 2]), (3, [3])]
 }
 
 test "a class is split into the fewest groups, as evenly as can be" {
   (students, size) = (each(1..40), each(2..=8))
-  sizes = planned(List.filled(students, [1]), size).map(group => group.1.size)
+  sizes = grouped(List.filled(students, [1]), size).map(group => group.1.size)
   expect sizes.size == students.ceil_div(size)
   expect sizes.all(a => sizes.all(b => a - b <= 1))
 }
@@ -48,7 +48,7 @@ test "nobody is alone while a student who shares a weakness could be spared" (
   drawn: List<Set<FewSkills>>,
 ) {
   weaknesses = drawn.map(skills => skills.map(id => Int(id)))
-  groups = planned(weaknesses)
+  groups = grouped(weaknesses)
   for at, (_, students) in groups {
     [alone] = students else continue
     for other_at, (skill_id, others) in groups {
@@ -66,7 +66,7 @@ test "at any size, nobody is alone in each of two lessons whose students share a
   drawn: List<Set<FewSkills>>,
 ) {
   weaknesses = drawn.map(skills => skills.map(id => Int(id)))
-  groups = planned(weaknesses, each(2..=8))
+  groups = grouped(weaknesses, each(2..=8))
   lonely = groups.filter(group => group.1.size == 1).map(group => group.0)
   expect Set.of(lonely).size == lonely.size
 

@@ -22,7 +22,7 @@ spec fn is_weak_in(needs: [Need], student_id: Int, skill_id: Int) -> Bool {
 }
 
 // `needs` lists each student once.
-pub fn plan(needs: [Need], size: GroupSize) -> List<Group> {
+pub fn suggest(needs: [Need], size: GroupSize) -> List<Group> {
   claim every group in result { 1 <= group.students.size <= size }
   claim every group in result {
     every id in group.students { is_weak_in(needs, id, group.skill_id) }

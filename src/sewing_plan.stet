@@ -2,11 +2,11 @@
 import json { Json }
 import sql { Row }
 import ./access { Skill }
-import ./choosing { Part }
+import ./part_choice { Part }
 import ./mastery { Attempt, BySkill, Cell, Standard }
-import ./picking { Pick, Practice }
+import ./fabric_choice { Pick, Practice }
 import ./readiness { Stage }
-import ./standings { History, Syllabus }
+import ./school_records { History, Syllabus }
 
 pub data Plan is Json { student_id: Int, garments: List<PlannedGarment>, blocked: List<Blocked> }
 
@@ -32,7 +32,7 @@ pub data BegunGarment is Row { id: Int, pattern_id: Int }
 // What there is to sew with: the student's garments and the school's fabrics, each in order of id.
 pub data Supplies { garments: List<BegunGarment>, fabrics: List<Int> }
 
-pub fn plan(history: History, supplies: Supplies, today: Syllabus, days: DaysAhead) -> Plan {
+pub fn make(history: History, supplies: Supplies, today: Syllabus, days: DaysAhead) -> Plan {
   claim result.student_id == history.student.id
   claim result.clears_the_way(history, today.now, Syllabus { ..today, now: today.now + 24h * days })
 
@@ -71,7 +71,9 @@ pub fn plan(history: History, supplies: Supplies, today: Syllabus, days: DaysAhe
   attempts = BySkill(history.attempts)
   weaknesses = skills
     .filter(skill => not blocked.any(one => one.skill_id == skill.id))
-    .map(skill => Weakness(standings.standard_of(skill), attempts.at(skill.id), planned_for.now))
+    .map(
+      skill => Weakness(school_records.standard_of(skill), attempts.at(skill.id), planned_for.now)
+    )
 
   var bench = Bench.new(weaknesses, history.attempts, stages)
   begun =
@@ -81,7 +83,8 @@ pub fn plan(history: History, supplies: Supplies, today: Syllabus, days: DaysAhe
     .map(pattern_id => PlannedGarment { pattern_id, garment_id: none })
   for garment in new { bench.add(garment) }
 
-  picks = picking.pick_fabrics(bench.weaknesses.map((_, one) => one.practice()), supplies.fabrics)
+  picks =
+    fabric_choice.pick_fabrics(bench.weaknesses.map((_, one) => one.practice()), supplies.fabrics)
   waits = Map.of(today.skills, skill => (skill.id, wait_for(skill, days)))
   garments = with_sewings(begun + new, picks, counting_marks(attempts, today), waits)
   made = Plan { student_id: history.student.id, garments, blocked }
@@ -105,7 +108,7 @@ fn Plan.clears_the_way(self, history: History, now: Moment, planned_for: Syllabu
   before = history.standing(planned_for)
   to_master = Set.of(before.weaknesses(planned_for.course)).difference(Set.of(left))
   for at, skill in planned_for.skills {
-    (cell, standard) = (before.cells[at], standings.standard_of(skill))
+    (cell, standard) = (before.cells[at], school_records.standard_of(skill))
     fewest = max(cell.more_garments(standard), cell.more_fabrics(standard))
     if (sewings.get(skill.id) else 0) != if to_master.has(skill.id) { fewest } else { 0 } {
       return false
@@ -183,7 +186,7 @@ fn Weakness.shortage(self) -> Int {
 }
 
 fn Weakness.practice(self) -> Practice {
-  parts = choosing.parts_to_sew(@parts, @cell, @standard)
+  parts = part_choice.parts_to_sew(@parts, @cell, @standard)
   Practice { standard: @standard, evidence_fabrics: @evidence.values(), parts }
 }
 
@@ -269,7 +272,7 @@ fn wait_for(skill: Skill, days: DaysAhead) -> Int? {
 // Returns the id of each mark that counts, by its garment's id and its skill's.
 fn counting_marks(attempts: BySkill, syllabus: Syllabus) -> Map<(Int, Int), Int> {
   pieces = syllabus.skills.flat_map(skill => {
-    mastery.evidence(attempts.at(skill.id), standings.standard_of(skill), syllabus.now)
+    mastery.evidence(attempts.at(skill.id), school_records.standard_of(skill), syllabus.now)
   })
 
   Map.of(pieces, piece => ((piece.garment_id, piece.skill_id), piece.mark_id))

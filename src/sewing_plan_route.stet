@@ -4,9 +4,9 @@ import server/db { Tx }
 import server/http { MaybeStaff }
 import server/verbs { Verbs }
 import ./access { Student, VisibleWork }
-import ./planning { BegunGarment, DaysAhead, Plan, Supplies }
+import ./sewing_plan { BegunGarment, DaysAhead, Plan, Supplies }
 import ./api { Only }
-import ./standings
+import ./school_records
 
 pub fn add_routes(edit router: http.Router<Text>) {
   router.with(api.long_read, group => group.query("GET /students/:id/plan", show_plan))
@@ -22,12 +22,12 @@ fn show_plan(
   wanted: Wanted,
 ) -> Plan {
   claim if succeeds {
-    any standings.load_syllabus returned syllabus {
-      any standings.load_history returned history {
+    any school_records.load_syllabus returned syllabus {
+      any school_records.load_history returned history {
         any load_supplies(_, _, student_id) returned supplies {
           Tx.find<Student> returned some(history.student)
             and student_id == history.student.id
-            and result == planning.plan(history, supplies, syllabus, wanted.days)
+            and result == sewing_plan.make(history, supplies, syllabus, wanted.days)
         }
       }
     }
@@ -35,9 +35,9 @@ fn show_plan(
 
   student = error.found(tx.find<Student>(access.students(access.visible_accounts(user)), id))
   work = access.visible_work(user)
-  syllabus = standings.load_syllabus(edit tx)
-  history = standings.load_history(edit tx, work, student)
-  planning.plan(history, load_supplies(edit tx, work, student.id), syllabus, wanted.days)
+  syllabus = school_records.load_syllabus(edit tx)
+  history = school_records.load_history(edit tx, work, student)
+  sewing_plan.make(history, load_supplies(edit tx, work, student.id), syllabus, wanted.days)
 }
 
 fn load_supplies(edit tx: Tx, work: VisibleWork, student_id: Int) -> Supplies {

@@ -1,5 +1,5 @@
 // Picks a fabric for each part that's to be sewn.
-import ./choosing { Part }
+import ./part_choice { Part }
 import ./mastery { Standard }
 
 // The parts that were chosen for one skill, and the fabrics that its evidence has.

@@ -4,8 +4,8 @@ import server/db { Tx }
 import server/http
 import server/verbs { Verbs }
 import ./access { Skill, Student, Teacher }
-import ./grouping { Group, GroupSize, Need }
-import ./standings { Syllabus }
+import ./lesson_groups { Group, GroupSize, Need }
+import ./school_records { Syllabus }
 import ./api { Only }
 
 pub fn add_routes(edit router: http.Router<Text>) {
@@ -22,15 +22,15 @@ data LessonGroup is Json { skill_id: Int, skill: Text, students: List<Student> }
 const batch_size = 100
 
 fn show_groups(teacher: Teacher, edit tx: Tx, _only: Only<Wanted>, wanted: Wanted) -> LessonGroups {
-  // The reply is the plan for the needs of the students who were read, in the size that's wanted.
+  // The groups are for the needs of the students who were read, in the size that was asked for.
   claim if succeeds {
     any Tx.all<Student> returned students {
-      any standings.load_syllabus returned syllabus {
+      any school_records.load_syllabus returned syllabus {
         any load_needs(_, _, asked, against) returned needs {
           asked == students
             and against == syllabus
             and result.groups
-              == with_names(grouping.plan(needs, wanted.size), students, syllabus.skills)
+              == with_names(lesson_groups.suggest(needs, wanted.size), students, syllabus.skills)
         }
       }
     }
@@ -39,14 +39,16 @@ fn show_groups(teacher: Teacher, edit tx: Tx, _only: Only<Wanted>, wanted: Wante
   var rows = access.students(access.all_accounts(teacher))
   if not wanted.student_id.is_empty() { rows = rows.where("id = any({wanted.student_id})") }
   students = tx.all<Student>("select id, name from {rows} order by id")
-  syllabus = standings.load_syllabus(edit tx)
+  syllabus = school_records.load_syllabus(edit tx)
   needs = load_needs(teacher, edit tx, students, syllabus)
-  LessonGroups { groups: with_names(grouping.plan(needs, wanted.size), students, syllabus.skills) }
+  LessonGroups {
+    groups: with_names(lesson_groups.suggest(needs, wanted.size), students, syllabus.skills),
+  }
 }
 
 // It has the weaknesses in a history that was read for its own student.
 spec fn is_from_own_history(need: Need, syllabus: Syllabus) -> Bool {
-  any standings.load_histories returned histories {
+  any school_records.load_histories returned histories {
     any history in histories {
       history.student.id == need.student_id
         and need.weaknesses == history.standing(syllabus).weaknesses(syllabus.course)
@@ -80,7 +82,7 @@ fn load_needs(
       batch == students[needs.size..needs.size + batch.size]
     }
 
-    histories = standings.load_histories(edit tx, access.all_work(teacher), batch)
+    histories = school_records.load_histories(edit tx, access.all_work(teacher), batch)
     needs.append(histories.map(history => {
       weaknesses = history.standing(syllabus).weaknesses(syllabus.course)
       Need { student_id: history.student.id, weaknesses }
