@@ -1,16 +1,16 @@
 // Picks a fabric for each part that's to be sewn.
-import ./part_choice { Part }
+import ./part_choice { GarmentPart }
 import ./mastery { Standard }
 
 // The parts that were chosen for one skill, and the fabrics that its evidence has.
-pub data Practice { standard: Standard, evidence_fabrics: List<Int>, parts: List<Part> }
+pub data Practice { standard: Standard, evidence_fabrics: List<Int>, parts: List<GarmentPart> }
 
-pub data Pick { skill_id: Int, part: Part, fabric_id: Int }
+pub data Pick { skill_id: Int, part: GarmentPart, fabric_id: Int }
 
 // `fabrics` has the school's ids, lowest first, and as many as any of these skills needs.
 pub fn pick_fabrics(practices: [Practice], fabrics: [Int]) -> List<Pick> {
   var picker = Picker { palettes: Map.of(practices, one => (one.standard.skill_id, Palette(one))) }
-  var free = List<(Int, Part)>(), changing = List<(Int, Part)>()
+  var free = List<(Int, GarmentPart)>(), changing = List<(Int, GarmentPart)>()
   for practice in practices {
     skill_id = practice.standard.skill_id
     for part in practice.parts.sorted_by(one => (one.own_fabric else 0, one.place)) {
@@ -38,12 +38,12 @@ pub fn pick_fabrics(practices: [Practice], fabrics: [Int]) -> List<Pick> {
 }
 
 // The fabrics that a skill has so far, and how many of its other sewings can afford to repeat one.
-type Palette { fabrics: Set<Int>, repeats: Int }
+type Palette { fabrics: Set<Int>, fabric_reuses: Int }
 
 fn Palette.new(practice: Practice) -> Palette {
   fabrics = Set.of(practice.evidence_fabrics)
   Palette {
-    repeats: fabrics.size + practice.parts.size - practice.standard.fabrics_needed,
+    fabric_reuses: fabrics.size + practice.parts.size - practice.standard.fabrics_needed,
     fabrics,
   }
 }
@@ -52,15 +52,15 @@ type Picker { palettes: Map<Int, Palette>, picks: List<Pick> = [] }
 
 fn Picker.allows(self, skill_id: Int, fabric_id: Int) -> Bool {
   palette = @palettes[skill_id]
-  palette.repeats > 0 or not palette.fabrics.has(fabric_id)
+  palette.fabric_reuses > 0 or not palette.fabrics.has(fabric_id)
 }
 
 fn Picker.lowest(self, skill_id: Int, fabrics: [Int]) -> Int {
   fabrics.first_where(id => @allows(skill_id, id)) else panic("the school lists enough fabrics")
 }
 
-fn Picker.pick(edit self, skill_id: Int, part: Part, fabric_id: Int) {
+fn Picker.pick(edit self, skill_id: Int, part: GarmentPart, fabric_id: Int) {
   edit palette = @palettes[skill_id]
-  if not palette.fabrics.add(fabric_id) { palette.repeats -= 1 }
+  if not palette.fabrics.add(fabric_id) { palette.fabric_reuses -= 1 }
   @picks.push(Pick { skill_id, part, fabric_id })
 }

@@ -8,7 +8,7 @@ fn practice(skill_id: Int, fabrics_needed: Int, evidence: [Int], own_fabrics: [I
     standard: Standard { skill_id, garments_needed: 1, fabrics_needed, recent_days: 365 },
     evidence_fabrics: evidence,
     parts: List.filled_by(own_fabrics.size, place => {
-      Part { place, is_marked: false, own_fabric: own_fabrics[place], evidence_fabric: none }
+      GarmentPart { place, is_marked: false, own_fabric: own_fabrics[place], evidence_fabric: none }
     }),
   }
 }

@@ -4,7 +4,7 @@ import graph
 import ./mastery { Cell, Standard }
 
 // One garment's part for the skill.
-pub data Part {
+pub data GarmentPart {
   place: Size,  // its garment's position among the student's, where a newer one is later
   is_marked: Bool,
   own_fabric: Int?,       // none if its garment has no marks, and so takes any fabric
@@ -12,12 +12,12 @@ pub data Part {
 }
 
 // `cell` counts the evidence that `parts` give, and at least `more_garments` of them give none.
-pub fn parts_to_sew(parts: [Part], cell: Cell, standard: Standard) -> List<Part> {
+pub fn parts_to_sew(parts: [GarmentPart], cell: Cell, standard: Standard) -> List<GarmentPart> {
   task = Task.new(parts, cell, standard)
   changes = task.fewest_changes([])
 
   // Each part is taken, best first, unless it would cost a fabric or a further change.
-  var chosen = List<Part>()
+  var chosen = List<GarmentPart>()
   for part in parts.sorted_by(one => (one.is_marked, -one.place)) {
     if chosen.size == task.sewings { break }
     if not task.can_spare(part, chosen) { continue }
@@ -32,9 +32,9 @@ pub fn parts_to_sew(parts: [Part], cell: Cell, standard: Standard) -> List<Part>
 type Task {
   sewings: Int,
   more_fabrics: Int,
-  repeats: Int,           // how many of the sewings may be on parts that give evidence already
-  pieces: Map<Int, Int>,  // how many pieces of evidence each fabric has
-  open_new_fabrics: Int,  // how many fabrics the parts with no evidence can add without a change
+  evidence_resewings: Int,  // how many of the sewings may be on parts that give evidence already
+  pieces: Map<Int, Int>,    // how many pieces of evidence each fabric has
+  open_new_fabrics: Int,    // how many fabrics the parts with no evidence can add without a change
   swaps: List<Swap>,
 }
 
@@ -42,7 +42,7 @@ type Task {
 // own. This is one whose own fabric is in no evidence, and isn't offered by a part that gives none.
 type Swap { from: Int, to: Int }
 
-fn Task.new(parts: [Part], cell: Cell, standard: Standard) -> Task {
+fn Task.new(parts: [GarmentPart], cell: Cell, standard: Standard) -> Task {
   var pieces = Map<Int, Int>()
   for fabric_id in parts.filter_map(part => part.evidence_fabric) { pieces.increment(fabric_id) }
 
@@ -54,51 +54,51 @@ fn Task.new(parts: [Part], cell: Cell, standard: Standard) -> Task {
   Task {
     sewings,
     more_fabrics: cell.more_fabrics(standard),
-    repeats: sewings - cell.more_garments(standard),
+    evidence_resewings: sewings - cell.more_garments(standard),
     open_new_fabrics: new_fabrics(open, pieces),
     pieces,
     swaps: swaps.into_list(),
   }
 }
 
-fn Part.swap(self) -> Swap? { Swap { from: try @evidence_fabric, to: try @own_fabric } }
+fn GarmentPart.swap(self) -> Swap? { Swap { from: try @evidence_fabric, to: try @own_fabric } }
 
 // Counts the fabrics that these parts can add to the evidence without a change.
-fn new_fabrics(parts: [Part], pieces: Map<Int, Int>) -> Int {
+fn new_fabrics(parts: [GarmentPart], pieces: Map<Int, Int>) -> Int {
   parts.count(part => part.own_fabric is none)
     + Set.of(parts.filter_map(part => part.own_fabric)).count(id => not pieces.has(id))
 }
 
-fn Task.repeats_left(self, chosen: [Part]) -> Int {
-  @repeats - chosen.count(part => part.evidence_fabric is not none)
+fn Task.evidence_resewings_left(self, chosen: [GarmentPart]) -> Int {
+  @evidence_resewings - chosen.count(part => part.evidence_fabric is not none)
 }
 
 // A fabric has to keep one piece of evidence, since no sewing is left over to make up for it.
-fn Task.spare_pieces(self, fabric_id: Int, chosen: [Part]) -> Int {
+fn Task.spare_pieces(self, fabric_id: Int, chosen: [GarmentPart]) -> Int {
   @pieces[fabric_id] - 1 - chosen.count(part => part.evidence_fabric == fabric_id)
 }
 
-fn Task.can_spare(self, part: Part, chosen: [Part]) -> Bool {
+fn Task.can_spare(self, part: GarmentPart, chosen: [GarmentPart]) -> Bool {
   fabric_id = part.evidence_fabric else return true
-  @repeats_left(chosen) > 0 and @spare_pieces(fabric_id, chosen) > 0
+  @evidence_resewings_left(chosen) > 0 and @spare_pieces(fabric_id, chosen) > 0
 }
 
 // Returns the fewest changes of fabric in any way to master the skill that sews these parts. Each
 // missing fabric that no part has as its own takes one.
-fn Task.fewest_changes(self, chosen: [Part]) -> Int {
+fn Task.fewest_changes(self, chosen: [GarmentPart]) -> Int {
   room = new_fabrics(chosen, @pieces) + @sewings - chosen.size
   on_offer = @open_new_fabrics + @most_swaps(chosen)
   max(@more_fabrics - min(room, on_offer), 0)
 }
 
 // Counts the fabrics that swaps can add, with those that the chosen parts already do.
-fn Task.most_swaps(self, chosen: [Part]) -> Int {
+fn Task.most_swaps(self, chosen: [GarmentPart]) -> Int {
   if @swaps.is_empty() { return 0 }
 
   taken = Set.of(chosen.filter_map(part => part.swap()?.to))
   made = Set.of(@swaps.map(swap => swap.to)).count(id => taken.has(id))
   left = @swaps.filter(swap => not taken.has(swap.to))
-  made + min(@repeats_left(chosen), most_matched(left, id => @spare_pieces(id, chosen)))
+  made + min(@evidence_resewings_left(chosen), most_matched(left, id => @spare_pieces(id, chosen)))
 }
 
 // Returns how many of the swaps can be made together, if no two go to the same fabric, and no more

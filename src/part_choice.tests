@@ -4,16 +4,22 @@ const cotton = 1
 const wool = 2
 const silk = 3
 
-fn blank() -> Part {
-  Part { place: 0, is_marked: false, own_fabric: none, evidence_fabric: none }
+fn blank() -> GarmentPart {
+  GarmentPart { place: 0, is_marked: false, own_fabric: none, evidence_fabric: none }
 }
 
-fn unmarked(own_fabric: Int) -> Part { Part { ..blank(), own_fabric } }
-fn failed(own_fabric: Int) -> Part { Part { ..unmarked(own_fabric), is_marked: true } }
-fn passed(fabric_id: Int) -> Part { Part { ..failed(fabric_id), evidence_fabric: fabric_id } }
+fn unmarked(own_fabric: Int) -> GarmentPart { GarmentPart { ..blank(), own_fabric } }
+
+fn failed(own_fabric: Int) -> GarmentPart {
+  GarmentPart { ..unmarked(own_fabric), is_marked: true }
+}
+
+fn passed(fabric_id: Int) -> GarmentPart {
+  GarmentPart { ..failed(fabric_id), evidence_fabric: fabric_id }
+}
 
 // Returns the positions of the parts that are chosen.
-fn choose(parts: [Part], garments_needed: Int, fabrics_needed: Int) -> List<Int> {
+fn choose(parts: [GarmentPart], garments_needed: Int, fabrics_needed: Int) -> List<Int> {
   evidence = parts.filter_map(part => part.evidence_fabric)
   cell = Cell {
     skill_id: 1,
@@ -23,7 +29,7 @@ fn choose(parts: [Part], garments_needed: Int, fabrics_needed: Int) -> List<Int>
   }
 
   standard = Standard { skill_id: 1, garments_needed, fabrics_needed, recent_days: 365 }
-  placed = List.filled_by(parts.size, place => Part { ..parts[place], place })
+  placed = List.filled_by(parts.size, place => GarmentPart { ..parts[place], place })
   parts_to_sew(placed, cell, standard).map(part => Int(part.place)).sorted()
 }
 
@@ -50,7 +56,7 @@ test "a part that counts is only resewn for a fabric, and never if it's the last
 test "a newer part gives way if an older one saves a change" {
   linen = 4
   parts = [(wool, wool), (cotton, linen), (wool, silk), (cotton, silk)].map(((was, own_fabric)) => {
-    Part { ..passed(was), own_fabric }
+    GarmentPart { ..passed(was), own_fabric }
   })
 
   expect choose(parts, 4, 4) == [1, 2]
@@ -67,7 +73,7 @@ fn every_way(part_count: Int) -> List<List<Int?>> {
   every_way(part_count - 1).flat_map(way => choices.map(choice => way + [choice]))
 }
 
-fn best_way(parts: [Part], garments_needed: Int, fabrics_needed: Int) -> List<Int> {
+fn best_way(parts: [GarmentPart], garments_needed: Int, fabrics_needed: Int) -> List<Int> {
   var ranked = List<(Int, Int, Int, List<Int>)>()
   for way in every_way(parts.size) {
     places = List.filled_by(parts.size, at => at)
@@ -84,14 +90,14 @@ fn best_way(parts: [Part], garments_needed: Int, fabrics_needed: Int) -> List<In
   newest_first.reversed().map(at => -at)
 }
 
-fn random_part(edit rng: random.Rng) -> Part {
+fn random_part(edit rng: random.Rng) -> GarmentPart {
   own_fabric = 1 + rng.below(fabric_count)
   match rng.below(8) {
     0 => blank()
     1 => unmarked(own_fabric)
     2 => failed(own_fabric)
     3 => passed(own_fabric)
-    else => Part { ..passed(1 + rng.below(2)), own_fabric }
+    else => GarmentPart { ..passed(1 + rng.below(2)), own_fabric }
   }
 }
 

@@ -43,12 +43,12 @@ type Step = Int where 1 <= it <= 1_000_000
 
 data NewPart is Json { skill_id: Int, name: Name, pass_score: Score }
 
-type Parts = List<NewPart>
+type NewParts = List<NewPart>
   where not it.is_empty() and Set.of(it.map(part => part.skill_id)).size == it.size,
     "must have at least one part, and no two for the same skill"
 
 // `requires` has no default, since leaving it out would open the pattern to everyone.
-data NewPattern is Json { step: Step, name: Name, parts: Parts, requires: Set<Int> }
+data NewPattern is Json { step: Step, name: Name, parts: NewParts, requires: Set<Int> }
 
 fn add_pattern(head: Head, edit tx: Tx, new: NewPattern) -> Created<Added> {
   added = row.required(

@@ -2,7 +2,7 @@
 import json { Json }
 import sql { Row }
 import ./access { Skill }
-import ./part_choice { Part }
+import ./part_choice { GarmentPart }
 import ./mastery { Attempt, BySkill, Cell, Standard }
 import ./fabric_choice { Pick, Practice }
 import ./readiness { Stage }
@@ -171,7 +171,7 @@ type Weakness {
   standard: Standard,
   cell: Cell,
   evidence: Map<Int, Int>,  // each piece's fabric, by its garment's id
-  parts: List<Part> = [],
+  parts: List<GarmentPart> = [],
 }
 
 fn Weakness.new(standard: Standard, attempts: [Attempt], day: Moment) -> Weakness {
@@ -214,7 +214,7 @@ fn Bench.add(edit self, garment: PlannedGarment) {
   latest_fabrics = Map.of(marks, mark => (mark.skill_id, mark.fabric_id))
   for skill_id in @exercises[pattern_id] {
     edit weakness = @weaknesses[skill_id]
-    weakness.parts.push(Part {
+    weakness.parts.push(GarmentPart {
       place: @garment_count,
       is_marked: latest_fabrics.has(skill_id),
       own_fabric: latest_fabrics.get(skill_id) else marks.first()?.fabric_id,
