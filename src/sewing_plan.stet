@@ -34,7 +34,7 @@ pub data Supplies { garments: List<BegunGarment>, fabrics: List<Int> }
 
 pub fn make(history: History, supplies: Supplies, today: Syllabus, days: DaysAhead) -> Plan {
   claim result.student_id == history.student.id
-  claim result.clears_the_way(history, today.now, Syllabus { ..today, now: today.now + 24h * days })
+  claim result.clears_the_way(history, today, days)
 
   // No new garment would be refused today, or would move them on.
   spec standing = history.standing(today)
@@ -88,15 +88,16 @@ pub fn make(history: History, supplies: Supplies, today: Syllabus, days: DaysAhe
   waits = Map.of(today.skills, skill => (skill.id, wait_for(skill, days)))
   garments = with_sewings(begun + new, picks, counting_marks(attempts, today), waits)
   made = Plan { student_id: history.student.id, garments, blocked }
-  if not made.clears_the_way(history, today.now, planned_for) { panic("the plan has a mistake") }
+  if not made.clears_the_way(history, today, days) { panic("the plan has a mistake") }
   made
 }
 
 // ## Checking a plan
 
 // Whether passing every sewing would leave just the blocked skills, and none could be spared.
-fn Plan.clears_the_way(self, history: History, now: Moment, planned_for: Syllabus) -> Bool {
-  left = @followed(history, now).standing(planned_for).weaknesses(planned_for.course)
+fn Plan.clears_the_way(self, history: History, today: Syllabus, days: DaysAhead) -> Bool {
+  planned_for = Syllabus { ..today, now: today.now + 24h * days }
+  left = @followed(history, today.now).standing(planned_for).weaknesses(planned_for.course)
   if left != @blocked.map(one => one.skill_id) { return false }
 
   var sewings = Map<Int, Int>()
@@ -118,6 +119,10 @@ fn Plan.clears_the_way(self, history: History, now: Moment, planned_for: Syllabu
   true
 }
 
+// Of two sewings at the same moment, the one with the higher id stands. A planned sewing would be
+// marked after all that are saved, so it has to win that tie.
+const future_mark_id = Int.max_value()
+
 // Returns their history once they've begun each garment, and passed each sewing unaided as soon as
 // its wait is over, which is when it has the longest to last.
 fn Plan.followed(self, take history: History, now: Moment) -> History {
@@ -126,7 +131,7 @@ fn Plan.followed(self, take history: History, now: Moment) -> History {
   for at, garment in @garments {
     history.begun.push_unique(garment.pattern_id)
     history.attempts.append(garment.sewings.map(sewing => Attempt {
-      mark_id: Int.max_value(),
+      mark_id: future_mark_id,
       garment_id: garment.garment_id else (-1 - at),  // no saved garment has such an id
       skill_id: sewing.skill_id,
       fabric_id: sewing.fabric_id,

@@ -115,7 +115,7 @@ test "a mark that's dated a little ahead of the clock can still be resewn" {
 test "the check refuses a plan that leaves a weakness, has a spare sewing or blocks the wrong skill" {
   history = History { student: Student { id: 1, name: "aiko" }, begun: [yukata] }
   good = plan_for([yukata], [])
-  expect good.clears_the_way(history, now, syllabus())
+  expect good.clears_the_way(history, syllabus(), days: 0)
 
   (first, second) = (good.garments[0], good.garments[1])
   for wrong in [
@@ -125,16 +125,15 @@ test "the check refuses a plan that leaves a weakness, has a spare sewing or blo
     Plan { ..good, garments: [first, second, second] },
     Plan { ..good, blocked: [Blocked { skill_id: collar, reason: :no_pattern }] },
   ] {
-    expect not wrong.clears_the_way(history, now, syllabus())
+    expect not wrong.clears_the_way(history, syllabus(), days: 0)
   }
 }
 
 test "the check refuses a plan that lets a part be sewn too soon" {
   history = History { student: Student { id: 1, name: "aiko" }, begun: [yukata] }
-  planned_for = Syllabus { ..syllabus(), now: now + 24h * 60 }
   var made = plan_for([yukata], [], days: 60)
-  expect made.clears_the_way(history, now, planned_for)
+  expect made.clears_the_way(history, syllabus(), days: 60)
 
   made.garments[each(0, 1)].sewings[each(0, 1)].wait_days = each(none, some(29))
-  expect not made.clears_the_way(history, now, planned_for)
+  expect not made.clears_the_way(history, syllabus(), days: 60)
 }
