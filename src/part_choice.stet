@@ -5,7 +5,7 @@ import ./mastery { Cell, Standard }
 
 // One garment's part for the skill.
 pub data GarmentPart {
-  place: Size,  // its garment's position among the student's, where a newer one is later
+  place: Size,  // its garment's position on the plan's bench, where a newer one is later
   is_marked: Bool,
   own_fabric: Int?,       // none if its garment has no marks, and so takes any fabric
   evidence_fabric: Int?,  // none if it gives no evidence

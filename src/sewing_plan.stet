@@ -63,30 +63,27 @@ pub fn make(history: History, supplies: Supplies, today: Syllabus, days: DaysAhe
     }
   }
 
-  planned_for = Syllabus { ..today, now: today.now + 24h * days }
   stages = history.standing(today).practice_stages(today.course)
-  weak = history.standing(planned_for).weaknesses(today.course)
-  skills = today.skills.filter(skill => weak.has(skill.id))
-  blocked = blocked_among(skills, supplies.fabrics, stages)
-  attempts = BySkill(history.attempts)
-  weaknesses = skills
-    .filter(skill => not blocked.any(one => one.skill_id == skill.id))
-    .map(
-      skill => Weakness(school_records.standard_of(skill), attempts.at(skill.id), planned_for.now)
-    )
+  weak = weak_skills(history, today, days)
+  blocked = blocked_among(weak, supplies.fabrics, stages)
+  unblocked = weak.filter(skill => not blocked.any(one => one.skill_id == skill.id))
+  weaknesses = weaknesses_in(unblocked, history.attempts, today.now, days)
+  bench = fill_bench(weaknesses, supplies.garments, history.attempts, stages)
+  garments = bench.with_sewings(supplies.fabrics)
+  prove every skill_id, weakness in bench.weaknesses {
+    any skill in today.skills {
+      skill.id == skill_id and weakness.wait_days == wait_for(skill, days)
+    }
+  }
 
-  var bench = Bench.new(weaknesses, history.attempts, stages)
-  begun =
-    supplies.garments.map(one => PlannedGarment { pattern_id: one.pattern_id, garment_id: one.id })
-  for garment in begun { bench.add(garment) }
-  new = new_garments(bench.shortages(), stages)
-    .map(pattern_id => PlannedGarment { pattern_id, garment_id: none })
-  for garment in new { bench.add(garment) }
+  prove every garment in garments {
+    every sewing in garment.sewings {
+      any skill in today.skills {
+        skill.id == sewing.skill_id and sewing.wait_days == wait_for(skill, days)
+      }
+    }
+  }
 
-  picks =
-    fabric_choice.pick_fabrics(bench.weaknesses.map((_, one) => one.practice()), supplies.fabrics)
-  waits = Map.of(today.skills, skill => (skill.id, wait_for(skill, days)))
-  garments = with_sewings(begun + new, picks, counting_marks(attempts, today), waits)
   made = Plan { student_id: history.student.id, garments, blocked }
   if not made.clears_the_way(history, today, days) { panic("the plan has a mistake") }
   made
@@ -147,6 +144,13 @@ fn Plan.followed(self, take history: History, now: Moment) -> History {
 
 // ## Weaknesses
 
+// Returns the skills that would be in their way on the day that's planned for.
+fn weak_skills(history: History, today: Syllabus, days: DaysAhead) -> List<Skill> {
+  planned_for = Syllabus { ..today, now: today.now + 24h * days }
+  ids = history.standing(planned_for).weaknesses(today.course)
+  today.skills.filter(skill => ids.has(skill.id))
+}
+
 spec fn is_true_of(blocked: Blocked, skill: Skill, fabrics: [Int], stages: [Stage]) -> Bool {
   blocked.skill_id == skill.id and match blocked.reason {
     :too_few_fabrics => fabrics.size < skill.fabrics_needed
@@ -171,67 +175,119 @@ fn blocked_among(weaknesses: [Skill], fabrics: [Int], stages: [Stage]) -> List<B
   })
 }
 
-// A weakness as of the day that's planned for, with its part on each garment that has one.
+// A skill to be mastered. Its `cell` and `evidence` are as of the day that's planned for.
 type Weakness {
   standard: Standard,
   cell: Cell,
-  evidence: Map<Int, Int>,  // each piece's fabric, by its garment's id
-  parts: List<GarmentPart> = [],
+  evidence: Map<Int, Int>,      // each piece's fabric, by its garment's id
+  counts_today: Map<Int, Int>,  // the id of each mark that a resewing would risk, by its garment's
+  wait_days: Int?,
 }
 
-fn Weakness.new(standard: Standard, attempts: [Attempt], day: Moment) -> Weakness {
-  pieces = mastery.evidence(attempts, standard, day)
-  evidence = Map.of(pieces, piece => (piece.garment_id, piece.fabric_id))
-  Weakness { standard, cell: mastery.assess(attempts, standard, day), evidence }
+fn Weakness.new(skill: Skill, attempts: [Attempt], now: Moment, days: DaysAhead) -> Weakness {
+  (standard, day) = (school_records.standard_of(skill), now + 24h * days)
+  (today, on_the_day) =
+    (mastery.evidence(attempts, standard, now), mastery.evidence(attempts, standard, day))
+  Weakness {
+    standard,
+    cell: mastery.assess(attempts, standard, day),
+    evidence: Map.of(on_the_day, piece => (piece.garment_id, piece.fabric_id)),
+    counts_today: Map.of(today, piece => (piece.garment_id, piece.mark_id)),
+    wait_days: wait_for(skill, days),
+  }
 }
 
-// It's short while this is above 0.
-fn Weakness.shortage(self) -> Int {
-  @cell.more_garments(@standard) - @parts.count(part => part.evidence_fabric is none)
+fn wait_for(skill: Skill, days: DaysAhead) -> Int? {
+  if days > skill.recent_days { days - skill.recent_days } else { none }
 }
 
-fn Weakness.practice(self) -> Practice {
-  parts = part_choice.parts_to_sew(@parts, @cell, @standard)
-  Practice { standard: @standard, evidence_fabrics: @evidence.values(), parts }
+// Returns one for each of the skills, by its id.
+fn weaknesses_in(
+  skills: [Skill],
+  attempts: [Attempt],
+  now: Moment,
+  days: DaysAhead,
+) -> Map<Int, Weakness> {
+  claim every skill_id, weakness in result {
+    any skill in skills {
+      skill.id == skill_id and weakness.wait_days == wait_for(skill, days)
+    }
+  }
+
+  by_skill = BySkill(attempts)
+  Map.of(skills, skill => (skill.id, Weakness(skill, by_skill.at(skill.id), now, days)))
+}
+
+// How many more garments it needs than these parts can give. It's short while this is above 0.
+fn Weakness.shortage(self, parts: [GarmentPart]) -> Int {
+  @cell.more_garments(@standard) - parts.count(part => part.evidence_fabric is none)
 }
 
 // ## The garments to sew on
 
-// Gives each weakness its parts, as the garments are added, oldest first.
+// The garments that a plan may use, with the parts that they offer each weakness.
 type Bench {
   weaknesses: Map<Int, Weakness>,
-  exercises: Map<Int, List<Int>>,  // the weaknesses that each pattern has parts for
-  marks: Map<Int, List<Attempt>>,  // each garment's, earliest first
-  garment_count: Size = 0,
+  exercises: Map<Int, List<Int>>,       // the weaknesses that each pattern has parts for
+  garments: List<PlannedGarment> = [],  // oldest first, and a part's `place` is a position in this
+  parts: Map<Int, List<GarmentPart>>,   // each weakness's, on each garment that has one
 }
 
-fn Bench.new(planned: [Weakness], attempts: [Attempt], stages: [Stage]) -> Bench {
-  weaknesses = Map.of(planned, one => (one.standard.skill_id, copy one))
-  exercises =
-    Map.of(stages, stage => (stage.pattern_id, stage.exercises.filter(id => weaknesses.has(id))))
-  marks = attempts.sorted_by(mark => (mark.sewn_at, mark.mark_id)).group_by(mark => mark.garment_id)
-  Bench { weaknesses, exercises, marks }
-}
-
-fn Bench.add(edit self, garment: PlannedGarment) {
-  PlannedGarment { pattern_id, garment_id, .. } = garment
-  marks: [Attempt] = if garment_id is some(id) { @marks.get(id) else [] } else { [] }
-  latest_fabrics = Map.of(marks, mark => (mark.skill_id, mark.fabric_id))
-  for skill_id in @exercises[pattern_id] {
-    edit weakness = @weaknesses[skill_id]
-    weakness.parts.push(GarmentPart {
-      place: @garment_count,
-      is_marked: latest_fabrics.has(skill_id),
-      own_fabric: latest_fabrics.get(skill_id) else marks.first()?.fabric_id,
-      evidence_fabric: if garment_id is some(id) { weakness.evidence.get(id) } else { none },
-    })
+// Lays out the garments that they've begun, and then as many new ones as leave no weakness short.
+fn fill_bench(
+  take weaknesses: Map<Int, Weakness>,
+  begun: [BegunGarment],
+  attempts: [Attempt],
+  stages: [Stage],
+) -> Bench {
+  claim identical(result.weaknesses, old weaknesses)
+  claim every garment in result.garments {
+    garment.sewings.is_empty()
+      and if garment.garment_id is none {
+        any stage in stages { stage.pattern_id == garment.pattern_id }
+      }
   }
 
-  @garment_count += 1
+  var bench = Bench(weaknesses, stages)
+  marks = attempts.sorted_by(mark => (mark.sewn_at, mark.mark_id)).group_by(mark => mark.garment_id)
+  for BegunGarment { id, pattern_id } in begun { bench.add(pattern_id, id, marks.get(id) else []) }
+  for pattern_id in new_garments(bench.shortages(), stages) {
+    bench.add(pattern_id, garment_id: none, marks: [])
+  }
+
+  bench
+}
+
+fn Bench.new(take weaknesses: Map<Int, Weakness>, stages: [Stage]) -> Bench {
+  exercises =
+    Map.of(stages, stage => (stage.pattern_id, stage.exercises.filter(id => weaknesses.has(id))))
+  parts = Map.of(weaknesses.keys(), skill_id => (skill_id, List<GarmentPart>()))
+  Bench { weaknesses, exercises, parts }
+}
+
+// `marks` has the garment's own, earliest first.
+fn Bench.add(edit self, pattern_id: Int, garment_id: Int?, marks: [Attempt]) {
+  claim @garments == old @garments + [PlannedGarment { pattern_id, garment_id }]
+
+  place = @garments.size
+  @garments.push(PlannedGarment { pattern_id, garment_id })
+  latest_fabrics = Map.of(marks, mark => (mark.skill_id, mark.fabric_id))
+  for skill_id in @exercises[pattern_id] {
+    @parts[skill_id].push(GarmentPart {
+      place,
+      is_marked: latest_fabrics.has(skill_id),
+      own_fabric: latest_fabrics.get(skill_id) else marks.first()?.fabric_id,
+      evidence_fabric: if garment_id is some(id) {
+        @weaknesses[skill_id].evidence.get(id)
+      } else {
+        none
+      },
+    })
+  }
 }
 
 fn Bench.shortages(self) -> Map<Int, Int> {
-  Map.of_pairs(@weaknesses.map((skill_id, weakness) => (skill_id, weakness.shortage())))
+  Map.of_pairs(@weaknesses.map((id, weakness) => (id, weakness.shortage(@parts[id]))))
     .filter((_, shortage) => shortage > 0)
 }
 
@@ -270,54 +326,48 @@ spec fn is_well_timed(sewing: Sewing, skill: Skill, days: Int) -> Bool {
   }
 }
 
-fn wait_for(skill: Skill, days: DaysAhead) -> Int? {
-  if days > skill.recent_days { days - skill.recent_days } else { none }
+fn Weakness.practice(self, parts: [GarmentPart]) -> Practice {
+  chosen = part_choice.parts_to_sew(parts, @cell, @standard)
+  Practice { standard: @standard, evidence_fabrics: @evidence.values(), parts: chosen }
 }
 
-// Returns the id of each mark that counts, by its garment's id and its skill's.
-fn counting_marks(attempts: BySkill, syllabus: Syllabus) -> Map<(Int, Int), Int> {
-  pieces = syllabus.skills.flat_map(skill => {
-    mastery.evidence(attempts.at(skill.id), school_records.standard_of(skill), syllabus.now)
-  })
-
-  Map.of(pieces, piece => ((piece.garment_id, piece.skill_id), piece.mark_id))
+fn Weakness.sewing(self, pick: Pick, garment_id: Int?) -> Sewing {
+  Sewing {
+    skill_id: pick.skill_id,
+    fabric_id: pick.fabric_id,
+    is_resewing: pick.part.is_marked,
+    risks_mark_id: if garment_id is some(id) { @counts_today.get(id) } else { none },
+    wait_days: @wait_days,
+  }
 }
 
-spec fn has_waits(garment: PlannedGarment, waits: Map<Int, Int?>) -> Bool {
-  every sewing in garment.sewings { waits.get(sewing.skill_id) == some(sewing.wait_days) }
+spec fn has_waits(garment: PlannedGarment, weaknesses: Map<Int, Weakness>) -> Bool {
+  every sewing in garment.sewings {
+    weaknesses.get(sewing.skill_id) is some(weakness) and sewing.wait_days == weakness.wait_days
+  }
 }
 
-// Leaves out any garment that gets none.
-fn with_sewings(
-  take garments: List<PlannedGarment>,
-  picks: [Pick],
-  counting: Map<(Int, Int), Int>,
-  waits: Map<Int, Int?>,
-) -> List<PlannedGarment> {
+// Returns the garments with what to sew on each, leaving out any that gets nothing.
+fn Bench.with_sewings(self, fabrics: [Int]) -> List<PlannedGarment> {
   claim every garment in result {
-    any given in old garments {
+    any given in @garments {
       given.pattern_id == garment.pattern_id and given.garment_id == garment.garment_id
     }
   }
 
-  claim if every given in old garments { given.sewings.is_empty() } {
-    every garment in result { has_waits(garment, waits) }
+  claim if every given in @garments { given.sewings.is_empty() } {
+    every garment in result { has_waits(garment, @weaknesses) }
   }
 
-  for Pick { skill_id, part, fabric_id } in picks.sorted_by(pick => pick.skill_id) {
-    invariant if every given in old garments { given.sewings.is_empty() } {
-      every garment in garments { has_waits(garment, waits) }
+  practices = @weaknesses.map((skill_id, weakness) => weakness.practice(@parts[skill_id]))
+  var garments = copy @garments
+  for pick in fabric_choice.pick_fabrics(practices, fabrics).sorted_by(one => one.skill_id) {
+    invariant if every given in @garments { given.sewings.is_empty() } {
+      every garment in garments { has_waits(garment, @weaknesses) }
     }
 
-    edit garment = garments[part.place]
-    risks_mark_id = if garment.garment_id is some(id) { counting.get((id, skill_id)) } else { none }
-    garment.sewings.push(Sewing {
-      skill_id,
-      fabric_id,
-      is_resewing: part.is_marked,
-      risks_mark_id,
-      wait_days: waits[skill_id],
-    })
+    edit garment = garments[pick.part.place]
+    garment.sewings.push(@weaknesses[pick.skill_id].sewing(pick, garment.garment_id))
   }
 
   garments.filter(garment => not garment.sewings.is_empty())
