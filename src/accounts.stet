@@ -8,7 +8,8 @@ import server/http { Created, SignedIn }
 import server/row
 import server/verbs { Verbs }
 import ./access { Head, Role, Teacher }
-import ./api { Added, Name, Only, Paging }
+import ./api { Added, Only, Paging }
+import ./names { Name }
 
 pub fn add_routes(edit router: http.Router<Text>) {
   router.read("GET /me", show_own_account)

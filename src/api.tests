@@ -4,51 +4,7 @@ import ./calls { begin }
 import ./main
 import ./schools { with_collar_course, with_school, with_short_course }
 
-pub fn inkless() -> List<Char> {
-  var found: List<Char> = ['\u{2800}']  // Braille's blank is listed as a symbol.
-  for code in 1..=0x10FFFF {
-    character = Char.of(u32(code)) else continue
-    if unicode.category(character) is :private_use | :unassigned
-        and not unicode.is_default_ignorable(character) {
-      continue
-    }
-
-    if not unicode.is_printable(character)
-        or character.is_space()
-        or unicode.is_default_ignorable(character) {
-      found.push(character)
-    }
-  }
-
-  found
-}
-
-test "no character that leaves no ink makes a new name, wherever it's put" {
-  for (before, after) in [("", "silk"), ("si", "lk"), ("raw ", "silk"), ("ｶ", "ﾞｰｾﾞ"), ("絹", "")] {
-    key = name_key("{before}{after}")
-    for character in inkless() { expect name_key("{before}{character}{after}") == key }
-  }
-}
-
-test "a name needs a character that leaves ink, and one is enough" {
-  for character in inkless() {
-    expect Name.of("{character}") is none and Name.of(" {character}{character} ") is none
-    expect Name.of("{character}絹") is not none
-  }
-}
-
-// The last three are a digit, a hyphen, and one that a school might define for a rare kanji.
-const inked: List<Char> = ['a', 'b', 'é', 'e', '絹', '紬', 'カ', 'ガ', 'ー', '2', '-', '\u{E000}']
-type Inked = Int where 0 <= it < 12
-
-test "names that read differently have different keys" (a: List<Inked>, b: List<Inked>) {
-  expect (name_key(spelled(a)) == name_key(spelled(b))) == (a == b)
-  for extra in inked {
-    expect name_key("{spelled(a)}{extra}") != name_key(spelled(a))
-  }
-}
-
-fn spelled(letters: [Inked]) -> Text { letters.map(at => "{inked[at]}").join("") }
+with main
 
 // ## Query parameters
 
@@ -57,7 +13,7 @@ fn expect_refused_parameter(client: TestClient, target: Str, name: Str) {
   expect reply.status() == 400 and reply.text_at("field") == name
 }
 
-test "a misspelled query parameter is refused, once the caller has been let in" with main {
+test "a misspelled query parameter is refused, once the caller has been let in" {
   with_short_course((sato, aiko) => {
     for query in ["day=60", "days=60&day=60"] {
       expect_refused_parameter(aiko.client, "/students/{aiko.id}/plan?{query}", "day")
@@ -74,7 +30,7 @@ test "a misspelled query parameter is refused, once the caller has been let in" 
   })
 }
 
-test "an unknown query parameter is refused before a missing student or garment is" with main {
+test "an unknown query parameter is refused before a missing student or garment is" {
   with_collar_course((sato, _) => {
     for path in ["/students/999/plan", "/garments/999/marks"] {
       expect sato.get(path).status() == 404
@@ -98,7 +54,7 @@ fn with_good_value(name: Str) -> Text {
 }
 
 // This finds each route by itself, including any that's added later.
-test "each route that takes query parameters takes just its own" with main {
+test "each route that takes query parameters takes just its own" {
   with_school((sato, aiko) => {
     for _ in 0..aiko.id { _ = begin(sato, aiko) }  // so that her id is a garment's too
     known: List<Text> = ["after", "limit", "days", "size", "student_id"]
@@ -137,7 +93,7 @@ test "each route that takes query parameters takes just its own" with main {
 
 // ## Paging
 
-test "a list comes in pages of 1 to 100 items, and the last has no `next`" with main {
+test "a list comes in pages of 1 to 100 items, and the last has no `next`" {
   with_collar_course((sato, _) => {
     first = sato.get("/fabrics?limit=2")
     expect first.json_at("items") == `[{"id":1,"name":"cotton"},{"id":2,"name":"momen"}]`

@@ -138,8 +138,9 @@ pub Migrations is db.Schema {
         """,
     ),
 
-    // Brings saved keys into line with api.name_key. Where several rows now share a key, one takes
-    // it, which is enough to refuse another, and the rest keep their old ones.
+    // Brings saved keys into line with names.name_key. Where several rows now share a key, one
+    // takes it, and the rest keep their old ones. That row may later be deleted or renamed, so the
+    // saved keys can't say which names are taken, and names.stet compares the names themselves.
     db.step(
       "drop_spaces_and_invisibles_from_name_keys",
       """

@@ -8,7 +8,8 @@ import server/http { Created, SignedIn }
 import server/row
 import server/verbs { Verbs }
 import ./access { Fabric, Head }
-import ./api { Added, Name, Only, Paging }
+import ./api { Added, Only, Paging }
+import ./names { Name }
 
 pub fn add_routes(edit router: http.Router<Text>) {
   router.read("GET /fabrics", list_fabrics)
@@ -24,10 +25,9 @@ fn list_fabrics(_: SignedIn<Text>, _only: Only<Paging>, paging: Paging) -> Page<
 data NewFabric is Json { name: Name }
 
 fn add_fabric(head: Head, edit tx: Tx, new: NewFabric) -> Created<Added> {
-  api.refuse_taken_name(new.name, tx.all<Text>("select name from {access.fabric_entries()}"))
+  key = names.key_for_new_fabric(edit tx, new.name)
   Created(row.required(tx.execute_one<Added>("""
-    insert into {head.fabrics()} (name, name_key) values ({new.name}, {api.name_key(new.name)})
-    returning id
+    insert into {head.fabrics()} (name, name_key) values ({new.name}, {key}) returning id
     """)))
 }
 

@@ -4,7 +4,6 @@ import sql
 import server/db
 import server/scenarios { becomes_true, start }
 import server/test_db
-import ./api
 import ./calls {
   add_fabric, add_skill, admin, at_once, fabric_names, hem, merge, pattern_body, pick, silk,
   skill_body, try_adding_fabric, wool,
@@ -12,11 +11,57 @@ import ./calls {
 import ./main { with_early_database, with_server }
 import ./schools { add_course, with_course }
 
-with main
+// ## Which names match
+
+fn inkless() -> List<Char> {
+  var found: List<Char> = ['\u{2800}']  // Braille's blank is listed as a symbol.
+  for code in 1..=0x10FFFF {
+    character = Char.of(u32(code)) else continue
+    if unicode.category(character) is :private_use | :unassigned
+        and not unicode.is_default_ignorable(character) {
+      continue
+    }
+
+    if not unicode.is_printable(character)
+        or character.is_space()
+        or unicode.is_default_ignorable(character) {
+      found.push(character)
+    }
+  }
+
+  found
+}
+
+test "no character that leaves no ink makes a new name, wherever it's put" {
+  for (before, after) in [("", "silk"), ("si", "lk"), ("raw ", "silk"), ("ｶ", "ﾞｰｾﾞ"), ("絹", "")] {
+    key = name_key("{before}{after}")
+    for character in inkless() { expect name_key("{before}{character}{after}") == key }
+  }
+}
+
+test "a name needs a character that leaves ink, and one is enough" {
+  for character in inkless() {
+    expect Name.of("{character}") is none and Name.of(" {character}{character} ") is none
+    expect Name.of("{character}絹") is not none
+  }
+}
+
+// The last three are a digit, a hyphen, and one that a school might define for a rare kanji.
+const inked: List<Char> = ['a', 'b', 'é', 'e', '絹', '紬', 'カ', 'ガ', 'ー', '2', '-', '\u{E000}']
+type Inked = Int where 0 <= it < 12
+
+test "names that read differently have different keys" (a: List<Inked>, b: List<Inked>) {
+  expect (name_key(spelled(a)) == name_key(spelled(b))) == (a == b)
+  for extra in inked {
+    expect name_key("{spelled(a)}{extra}") != name_key(spelled(a))
+  }
+}
+
+fn spelled(letters: [Inked]) -> Text { letters.map(at => "{inked[at]}").join("") }
 
 // ## Invisible names
 
-test "nothing can be given a name that's invisible" {
+test "nothing can be given a name that's invisible" with main {
   with_server(() => {
     skills = [add_skill("hem")]
     for (path, body) in [
@@ -32,7 +77,7 @@ test "nothing can be given a name that's invisible" {
   })
 }
 
-test "a part that was saved with an invisible name is still listed" {
+test "a part that was saved with an invisible name is still listed" with main {
   with_server(() => {
     add_course()
     with db.Pool = db.new_pool(), db.Db = test_db.of_scene() {
@@ -45,7 +90,7 @@ test "a part that was saved with an invisible name is still listed" {
 
 // ## Taken names
 
-test "a fabric can't be listed again under another spelling" {
+test "a fabric can't be listed again under another spelling" with main {
   with_server(() => {
     id = add_fabric("Silk")
     expect admin().post("/fabrics", `{"name":" silk"}`).status() == 409
@@ -56,7 +101,8 @@ test "a fabric can't be listed again under another spelling" {
   })
 }
 
-test "a fabric can't be listed again with other spaces inside its name, or a control character" {
+test "a fabric can't be listed again with other spaces inside its name, or a control character"
+    with main {
   with_server(() => {
     expect ["raw silk", "大島紬"].map(add_fabric) == [1, 2]
     for name in ["raw  silk", "raw\tsilk", "rawsilk", "raw silk\u{7F}", "大島\u{3000}紬"] {
@@ -65,14 +111,14 @@ test "a fabric can't be listed again with other spaces inside its name, or a con
   })
 }
 
-test "of two fabrics that are added under the same name at once, one is refused" {
+test "of two fabrics that are added under the same name at once, one is refused" with main {
   with_course(() => {
     fabrics = at_once(() => try_adding_fabric("raw silk"), () => try_adding_fabric("rawsilk"))
     expect fabrics is (201, 409) | (409, 201)
   })
 }
 
-test "a skill can't be renamed to a name that's added at the same time" {
+test "a skill can't be renamed to a name that's added at the same time" with main {
   with_course(() => {
     statuses = at_once(
       () => admin().put("/skills/{hem}", skill_body("blind hem")),
@@ -85,7 +131,7 @@ test "a skill can't be renamed to a name that's added at the same time" {
 
 // ## Names from an earlier version
 
-test "a name that was saved with an older key can't be listed again" {
+test "a name that was saved with an older key can't be listed again" with main {
   // Two of each table's names are already duplicates, and the last of those has today's key.
   saved: Sql = """
     insert into fabric (name, name_key) values
@@ -96,7 +142,7 @@ test "a name that was saved with an older key can't be listed again" {
 
   with_early_database([saved], autostart: false, () => {
     with db.Pool = db.new_pool(), db.Db = test_db.of_scene() {
-      for at, characters in api.inkless().chunks(100).list() {
+      for at, characters in inkless().chunks(100).list() {
         key = "カ{characters.map(one => "{one}").join("")}\u{3099}{at}"
         db.transaction(tx => tx.execute("insert into fabric (name, name_key) values ('', {key})"))
       }
@@ -104,7 +150,7 @@ test "a name that was saved with an older key can't be listed again" {
 
     start([])
     expect becomes_true(10s, () => admin().get("/me").end is :status(200))
-    numbered = List.filled_by(api.inkless().size.ceil_div(100), at => "ガ{at}")
+    numbered = List.filled_by(inkless().size.ceil_div(100), at => "ガ{at}")
     for name in numbered + ["Raw silk", "Wool"] {
       expect admin().post("/fabrics", json.object().put("name", name).finish()).status() == 409
     }
@@ -118,7 +164,7 @@ test "a name that was saved with an older key can't be listed again" {
   })
 }
 
-test "a fabric that was saved with a twin stays taken once the twin is deleted" {
+test "a fabric that was saved with a twin stays taken once the twin is deleted" with main {
   saved: Sql = """
     insert into fabric (name, name_key) values ('rawsilk', 'rawsilk'), ('raw silk', 'raw silk')
     """
@@ -132,7 +178,8 @@ test "a fabric that was saved with a twin stays taken once the twin is deleted" 
   })
 }
 
-test "a skill that was saved with a twin stays taken once the twin is deleted or renamed" {
+test "a skill that was saved with a twin stays taken once the twin is deleted or renamed"
+    with main {
   saved: Sql = """
     insert into skill (name, name_key, garments_needed, fabrics_needed, recent_days)
       select name, name, 1, 1, 1
@@ -152,7 +199,8 @@ test "a skill that was saved with a twin stays taken once the twin is deleted or
 }
 
 // These two were duplicates when keys last changed, so the second kept its old key.
-test "of two skills that were saved as twins, just one can be changed without being renamed" {
+test "of two skills that were saved as twins, just one can be changed without being renamed"
+    with main {
   saved: Sql = """
     insert into skill (name, name_key, garments_needed, fabrics_needed, recent_days)
       select name, name, 2, 2, 90 from unnest(array['a b', 'a  b']) name
@@ -167,7 +215,8 @@ test "of two skills that were saved as twins, just one can be changed without be
   })
 }
 
-test "a merged name that was saved with an older key stays taken once its twin is deleted" {
+test "a merged name that was saved with an older key stays taken once its twin is deleted"
+    with main {
   saved: Sql = """
     insert into fabric (name, name_key) values ('Raw silk', 'raw silk'), ('Raw  silk', 'raw  silk')
     """
@@ -268,7 +317,7 @@ fn Register.save_old_names(edit self) {
   }
 }
 
-test "after an upgrade, a name is refused exactly when it matches another entry's" {
+test "after an upgrade, a name is refused exactly when it matches another entry's" with main {
   (path, seed) = (each("/skills", "/fabrics"), each(1..=4))
   with_early_database(autostart: false, () => {
     var register = Register { path, entries: [], rng: random.new(u64(seed)) }

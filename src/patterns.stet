@@ -7,8 +7,9 @@ import server/http { Created, SignedIn }
 import server/row
 import server/verbs { Verbs }
 import ./access { Head }
-import ./api { Added, Name, Only, Paging }
+import ./api { Added, Only, Paging }
 import ./mastery { Score }
+import ./names { Name }
 
 pub fn add_routes(edit router: http.Router<Text>) {
   router.read("GET /patterns", list_patterns)

@@ -6,8 +6,9 @@ import server/http { Created, SignedIn }
 import server/row
 import server/verbs { Verbs }
 import ./access { Head, Skill }
-import ./api { Added, Name, Only, Paging }
+import ./api { Added, Only, Paging }
 import ./mastery { Days, Needed }
+import ./names { Name }
 
 pub fn add_routes(edit router: http.Router<Text>) {
   router.read("GET /skills", list_skills)
@@ -28,26 +29,21 @@ data NewSkill is Json {
 }
 
 fn add_skill(head: Head, edit tx: Tx, new: NewSkill) -> Created<Added> {
-  api.refuse_taken_name(new.name, tx.all<Text>("select name from {access.skills()}"))
+  key = names.key_for_new_skill(edit tx, new.name)
   Created(row.required(tx.execute_one<Added>("""
     insert into {head.skills()} (name, name_key, garments_needed, fabrics_needed, recent_days)
-    values (
-      {new.name}, {api.name_key(new.name)},
-      {new.garments_needed}, {new.fabrics_needed}, {new.recent_days})
+    values ({new.name}, {key}, {new.garments_needed}, {new.fabrics_needed}, {new.recent_days})
     returning id
     """)))
 }
 
 // Mastery isn't stored, so the new standard applies at once, to old work too.
 fn replace_skill(head: Head, edit tx: Tx, id: Int, new: NewSkill) {
-  if new.name != error.found(tx.find<Skill>(access.skills(), id)).name {
-    others = tx.all<Text>("select name from {access.skills()} where id <> {id}")
-    api.refuse_taken_name(new.name, others)
-  }
-
+  skill = error.found(tx.find<Skill>(access.skills(), id))
+  key = names.key_for_changed_skill(edit tx, skill, new.name)
   tx.must_change("""
     update {head.skills()}
-    set name = {new.name}, name_key = {api.name_key(new.name)},
+    set name = {new.name}, name_key = {key},
       garments_needed = {new.garments_needed}, fabrics_needed = {new.fabrics_needed},
       recent_days = {new.recent_days}
     where id = {id}
