@@ -75,15 +75,7 @@ fn add_mark(teacher: Teacher, edit tx: Tx, id: Int, new: NewMark) -> Created<Add
   )
 
   now = Clock.now()
-  dated = error.check_field(
-    "sewn_at",
-    new.sewn_at else default_date(teacher, edit tx, garment, part, now),
-    "must be given once this part has a withdrawn mark, since this may be a correction",
-  )
-
-  sewn_at =
-    error.check_field("sewn_at", if_possible(dated, now), "can't be in the future, or before 1970")
-
+  sewn_at = sewing_date(teacher, edit tx, garment, part, new.sewn_at, now)
   Created(row.required(tx.execute_one<Added>("""
     insert into {access.all_marks(teacher)} (
       student_id, pattern_id, garment_id, skill_id, fabric_id,
@@ -96,27 +88,41 @@ fn add_mark(teacher: Teacher, edit tx: Tx, id: Int, new: NewMark) -> Created<Add
     """)))
 }
 
-// There's none once the part has a withdrawn mark. Nothing tells a correction from a resewing, and
-// a correction that was dated now would outrank the sewings that came after it.
-fn default_date(
+// Returns the date that was given, or else now, and refuses one that could misplace the mark among
+// its part's other sewings.
+fn sewing_date(
   teacher: Teacher,
   edit tx: Tx,
   garment: Garment,
   part: Part,
+  given: Moment?,
   now: Moment,
-) -> Moment? {
+) -> Moment {
+  // Nothing tells a correction from a resewing, and a correction that was dated now would outrank
+  // the sewings that came after it.
+  lacks_date = given is none and has_withdrawn_mark(teacher, edit tx, garment, part)
+  sewn_at = error.check_field(
+    "sewn_at",
+    if lacks_date { none } else { some(given else now) },
+    "must be given once this part has a withdrawn mark, since this may be a correction",
+  )
+
+  // Work that was dated in the future would stay recent for too long, and outrank its own resewing.
+  error.check_field(
+    "sewn_at",
+    if Moment.epoch() <= sewn_at <= now { some(sewn_at) } else { none },
+    "can't be in the future, or before 1970",
+  )
+}
+
+fn has_withdrawn_mark(teacher: Teacher, edit tx: Tx, garment: Garment, part: Part) -> Bool {
   withdrawn = tx.one<Int>("""
     select id from {access.all_marks(teacher)}
     where garment_id = {garment.id} and skill_id = {part.skill_id} and withdrawn_at is not null
     limit 1
     """)
 
-  if withdrawn is none { now } else { none }
-}
-
-// Work that was dated in the future would stay recent for too long, and outrank its own resewing.
-fn if_possible(sewn_at: Moment, now: Moment) -> Moment? {
-  if Moment.epoch() <= sewn_at <= now { sewn_at } else { none }
+  withdrawn is not none
 }
 
 fn withdraw_mark(teacher: Teacher, edit tx: Tx, id: Int) {
