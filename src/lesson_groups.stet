@@ -61,74 +61,74 @@ fn most_shared_lessons(needs: [Need]) -> List<Lesson> {
   })
 }
 
+// Two students, by their positions among the lessons, who could both practice this skill.
+type Pairing { one: Size, other: Size, skill_id: Int }
+
+spec fn is_shared_weakness(pairing: Pairing, lessons: [Lesson]) -> Bool {
+  pairing.one < lessons.size
+    and pairing.other < lessons.size
+    and lessons[pairing.one].need.weaknesses.has(pairing.skill_id)
+    and lessons[pairing.other].need.weaknesses.has(pairing.skill_id)
+}
+
 // Moves students to other weaknesses of theirs, for as long as that leaves fewer of them alone.
 fn find_company(edit lessons: List<Lesson>, size: GroupSize) {
   claim lessons.map(lesson => lesson.need) == (old lessons).map(lesson => lesson.need)
 
   loop {
-    var pairing = next_pairing(lessons)
-    if pairing is none and size == 2 { pairing = next_pairing_of_odd_ones(lessons) }
-    (alone, partner, skill_id) = pairing else return
-    lessons[alone].skill_id = skill_id
-    lessons[partner].skill_id = skill_id
+    var takers = Map<Int, Int>()
+    for lesson in lessons { takers.increment(lesson.skill_id) }
+
+    pairing =
+      pair_sole_taker(lessons, takers) else pair_leftovers(lessons, takers, size) else return
+    lessons[pairing.one].skill_id = pairing.skill_id
+    lessons[pairing.other].skill_id = pairing.skill_id
   }
 }
 
-// Returns the positions of a student who is alone and of a partner for them, and a weakness that
-// they share. The partner's leaving mustn't leave someone else alone.
-fn next_pairing(lessons: [Lesson]) -> (Size, Size, Int)? {
-  claim if result is some((alone, partner, skill_id)) {
-    alone < lessons.size
-      and partner < lessons.size
-      and lessons[alone].need.weaknesses.has(skill_id)
-      and lessons[partner].need.weaknesses.has(skill_id)
-  }
+// Finds a partner for a student who is the only one to take their lesson. The partner's leaving
+// mustn't make someone else the only one. `takers` counts the students who practice each skill.
+fn pair_sole_taker(lessons: [Lesson], takers: Map<Int, Int>) -> Pairing? {
+  claim if result is some(pairing) { is_shared_weakness(pairing, lessons) }
 
-  var takers = Map<Int, Int>()
-  for lesson in lessons { takers.increment(lesson.skill_id) }
-
-  for alone, lesson in lessons {
+  for one, lesson in lessons {
     if takers.get(lesson.skill_id) != 1 { continue }
-    for partner, other in lessons {
-      if partner == alone { continue }
-      if lesson.need.weaknesses.has(other.skill_id) { return (alone, partner, other.skill_id) }
-      if takers.get(other.skill_id) == 2 { continue }
-      shared = lesson.need.weaknesses.first_where(id => other.need.weaknesses.has(id))
-      if shared is some(skill_id) { return (alone, partner, skill_id) }
-    }
-  }
-
-  none
-}
-
-// Among pairs, a lesson with an odd number of takers leaves one of them alone. Returns the
-// positions of two students in different such lessons, and a weakness that they share.
-fn next_pairing_of_odd_ones(lessons: [Lesson]) -> (Size, Size, Int)? {
-  claim if result is some((one, other, skill_id)) {
-    one < lessons.size
-      and other < lessons.size
-      and lessons[one].need.weaknesses.has(skill_id)
-      and lessons[other].need.weaknesses.has(skill_id)
-  }
-
-  var takers = Map<Int, Int>()
-  for lesson in lessons { takers.increment(lesson.skill_id) }
-
-  var last_weak_in = Map<Int, Size>()
-  for at, lesson in lessons {
-    if (takers.get(lesson.skill_id) else panic("each was counted")) % 2 == 0 { continue }
-    for skill_id in lesson.need.weaknesses {
-      if last_weak_in.get(skill_id) is some(earlier)
-          and lessons[earlier].skill_id != lesson.skill_id {
-        return (earlier, at, skill_id)
+    for other, partner in lessons {
+      if other == one { continue }
+      if lesson.need.weaknesses.has(partner.skill_id) {
+        return Pairing { one, other, skill_id: partner.skill_id }
       }
 
-      last_weak_in[skill_id] = at
+      if takers.get(partner.skill_id) == 2 { continue }
+      shared = lesson.need.weaknesses.first_where(id => partner.need.weaknesses.has(id))
+      if shared is some(skill_id) { return Pairing { one, other, skill_id } }
     }
   }
 
   none
 }
+
+// Finds two students who share a weakness, in different lessons that each leave someone alone.
+fn pair_leftovers(lessons: [Lesson], takers: Map<Int, Int>, size: GroupSize) -> Pairing? {
+  claim if result is some(pairing) { is_shared_weakness(pairing, lessons) }
+
+  var last_weak_in = Map<Int, Size>()
+  for other, lesson in lessons {
+    if not leaves_one_alone(takers[lesson.skill_id], size) { continue }
+    for skill_id in lesson.need.weaknesses {
+      if last_weak_in.get(skill_id) is some(one) and lessons[one].skill_id != lesson.skill_id {
+        return Pairing { one, other, skill_id }
+      }
+
+      last_weak_in[skill_id] = other
+    }
+  }
+
+  none
+}
+
+// Whether these are too few for two in each of their groups, as one student is, or three in pairs.
+fn leaves_one_alone(takers: Int, size: GroupSize) -> Bool { takers < 2 * takers.ceil_div(size) }
 
 // ## Forming the groups
 

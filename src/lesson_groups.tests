@@ -42,6 +42,12 @@ test "a class is split into the fewest groups, as evenly as can be" {
   expect sizes.all(a => sizes.all(b => a - b <= 1))
 }
 
+test "a lesson is said to leave someone alone exactly when its split has a group of one" {
+  (takers, size) = (each(1..40), each(2..=8))
+  groups = split_evenly(1, List.filled_by(takers, id => id), size)
+  expect leaves_one_alone(takers, size) == groups.any(group => group.students.size == 1)
+}
+
 type FewSkills = Int where 1 <= it <= 5
 
 test "nobody is alone while a student who shares a weakness could be spared" (
