@@ -1,10 +1,10 @@
 #!/usr/bin/env python3
 """Asks the built server for the largest plans, where each skill needs all that one can."""
 import os
-import subprocess
-import time
 
-from school import add, add_pattern, call, running_server
+from school import (
+    add, add_pattern, add_skill, call, insert_garments, insert_marks, running_server, timed,
+)
 
 NEEDED = 100
 SKILLS = int(os.environ.get("SKILLS", 1200))  # This many parts nearly fill a request's body.
@@ -13,22 +13,15 @@ GARMENTS = int(os.environ.get("GARMENTS", 300))
 PARTS = 30
 
 
-# There are too many rows to send one by one.
-def psql(statement):
-    subprocess.run(["psql", "-qX", os.environ["DATABASE_URL"], "-c", statement], check=True)
-
-
 def add_student(patterns):
     student = add("/accounts", name="student", role="student")
-    psql(f"insert into garment (student_id, pattern_id) select {student}, unnest(array{patterns})")
+    insert_garments([student], patterns)
     return student
 
 
 def plan_of(student, days=0):
-    started = time.time()
-    plan = call("GET", f"/students/{student}/plan?days={days}")
-    print(f"{len(plan['garments'])} garments in {time.time() - started:.2f} s")
-    return plan
+    with timed(f"a plan for student {student}"):
+        return call("GET", f"/students/{student}/plan?days={days}")
 
 
 def fabrics_by_skill(plan):
@@ -43,16 +36,8 @@ def fabrics_by_skill(plan):
 def check_many_marks(skills, fabrics):
     student = add_student([add_pattern(1, skills, requires=[])] * GARMENTS)
     half = NEEDED // 2
-    psql(f"""
-        insert into mark (
-          student_id, pattern_id, garment_id, skill_id, fabric_id,
-          score, minutes, help, note, sewn_at, marked_at, marked_by)
-        select student_id, pattern_id, id, skill,
-          (array{fabrics})[case help when 'unaided' then 1 + id % {half} else 1 + id * 37 % 97 end],
-          90, 60, help, '', now(), now(), 1
-        from garment, unnest(array{skills}) skill, unnest(array['unaided', 'hint']) help
-        where student_id = {student} order by help desc
-        """)
+    insert_marks([student], skills, fabrics[:half])
+    insert_marks([student], skills, [fabrics[at * 37 % 97] for at in range(97)], help="hint")
     assert fabrics_by_skill(plan_of(student)) == {skill: fabrics[half:] for skill in skills}
     assert fabrics_by_skill(plan_of(student, 365)) == {skill: fabrics for skill in skills}
 
@@ -73,11 +58,7 @@ def check_many_parts(skills, fabrics):
 
 with running_server():
     fabrics = [add("/fabrics", name=f"fabric {number}") for number in range(NEEDED)]
-    skills = [
-        add("/skills", name=f"skill {number}", garments_needed=NEEDED, fabrics_needed=NEEDED,
-            recent_days=180)
-        for number in range(SKILLS)
-    ]
+    skills = [add_skill(f"skill {number}", NEEDED, NEEDED) for number in range(SKILLS)]
     check_many_marks(skills[:PARTS], fabrics)
     check_many_patterns(skills[:PARTS + PATTERNS], fabrics)
     check_many_parts(skills, fabrics)

@@ -1,20 +1,11 @@
 #!/usr/bin/env python3
 """Runs the built server for a very long course, whose students have passed over half of it."""
 import os
-import subprocess
 
-from school import add, add_pattern, add_skill, call, running_server, whole_grid
+from school import add, add_pattern, add_skill, call, insert_garments, running_server, whole_grid
 
 STUDENTS = 100
 PATTERNS = int(os.environ.get("PATTERNS", 1000))
-
-
-# There are too many to send one by one.
-def add_garments(students, patterns):
-    subprocess.run(["psql", "-qX", os.environ["DATABASE_URL"], "-c", f"""
-        insert into garment (student_id, pattern_id)
-        select * from unnest(array{students}) student, unnest(array{patterns}) pattern
-        """], check=True)
 
 
 def refusal(student, pattern):
@@ -25,7 +16,7 @@ with running_server():
     hem = add_skill("hem")
     course = [add_pattern(step, [hem], requires=[]) for step in range(1, PATTERNS + 1)]
     students = [add("/accounts", name=f"student {n}", role="student") for n in range(STUDENTS)]
-    add_garments(students, course[-1::-2])
+    insert_garments(students, course[-1::-2])
     following, last = [add_pattern(PATTERNS + n, [hem], requires=[hem]) for n in [1, 2]]
 
     assert refusal(students[0], following) == "skills_missing"

@@ -1,4 +1,4 @@
-"""Starts the built server, and calls it as the first head, for the scripts in this folder."""
+"""What the scripts here share: the built server, calls as its first head, and rows in bulk."""
 import contextlib
 import http.client
 import json
@@ -45,8 +45,16 @@ def running_server():
         server.wait()
 
 
-def add_skill(name):
-    return add("/skills", name=name, garments_needed=3, fabrics_needed=2, recent_days=180)
+@contextlib.contextmanager
+def timed(what):
+    started = time.time()
+    yield
+    print(f"{what} in {time.time() - started:.2f} s")
+
+
+def add_skill(name, garments=3, fabrics=2):
+    return add("/skills", name=name, garments_needed=garments, fabrics_needed=fabrics,
+        recent_days=180)
 
 
 def add_pattern(step, skills, requires):
@@ -66,3 +74,33 @@ def whole_grid():
         page = call("GET", f"/grid?after={page['next']}")
         rows += page["items"]
     return rows
+
+
+# The rest go straight to the database, for rows that are too many to send one by one.
+def psql(statement):
+    subprocess.run(["psql", "-qX", os.environ["DATABASE_URL"], "-c", statement], check=True)
+
+
+# Each student begins a garment of each of the patterns. One student's garments get ids in a row.
+def insert_garments(students, patterns):
+    psql(f"""
+        insert into garment (student_id, pattern_id)
+        select * from unnest(array{students}) student, unnest(array{patterns}) pattern
+        order by student, pattern
+        """)
+
+
+# Marks these skills on each of the students' garments, once for each of `sewings`. A garment's
+# fabric goes by its id, so garments take `fabrics` by turns. A skill in `failed` gets 50, and any
+# other gets 90.
+def insert_marks(students, skills, fabrics, failed=(), help="unaided", sewings=1):
+    psql(f"""
+        insert into mark (
+          student_id, pattern_id, garment_id, skill_id, fabric_id,
+          score, minutes, help, note, sewn_at, marked_at, marked_by)
+        select student_id, pattern_id, id, skill, (array{fabrics})[1 + id % {len(fabrics)}],
+          case when skill = any(array{list(failed)}::int[]) then 50 else 90 end,
+          60, '{help}', '', now(), now(), 1
+        from garment, unnest(array{skills}) skill, generate_series(1, {sewings})
+        where student_id = any(array{students})
+        """)
