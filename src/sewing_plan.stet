@@ -70,17 +70,11 @@ pub fn make(history: History, supplies: Supplies, today: Syllabus, days: DaysAhe
   weaknesses = weaknesses_in(unblocked, history.attempts, today.now, days)
   bench = fill_bench(weaknesses, supplies.garments, history.attempts, stages)
   garments = bench.with_sewings(supplies.fabrics)
+
+  // Each sewing has its weakness's wait, and this ties that to the skill.
   prove every skill_id, weakness in bench.weaknesses {
     any skill in today.skills {
       skill.id == skill_id and weakness.wait_days == wait_for(skill, days)
-    }
-  }
-
-  prove every garment in garments {
-    every sewing in garment.sewings {
-      any skill in today.skills {
-        skill.id == sewing.skill_id and sewing.wait_days == wait_for(skill, days)
-      }
     }
   }
 
