@@ -1,4 +1,4 @@
-// A slow, plain school, for main.tests to compare the server with. It's written from the rules in
+// A slow, plain school, for the tests to compare the server with. It's written from the rules in
 // NOTES.md and README.md, and must import none of the server's code.
 import json { Json }
 
