@@ -86,7 +86,7 @@ Send a token as `Authorization: Bearer …`. The roles are `student`, `teacher` 
 | `GET /students/:id/plan?days=` | student | Says what to sew to get there |
 | `GET /grid` | teacher | Shows each student's skills, and who `is_ready` to advance |
 | `GET /lesson-groups?size=&student_id=` | teacher | Suggests groups of up to `size` (2 to 8, by default 4). Repeat `student_id` to group only those who are present |
-| `POST /garments` | teacher | Begins a garment, or refuses with 409 `not_next` or `skills_missing` |
+| `POST /garments` | teacher | Begins a garment. A pattern beyond the student's next gets 409 `not_next`, and a new one whose required skills aren't all mastered gets 409 `skills_missing` |
 | `DELETE /garments/:id` | teacher | Deletes one that has never been marked |
 | `POST /garments/:id/marks` | teacher | Marks a part |
 | `POST /marks/:id/withdraw` | teacher | Stops a mistaken mark from counting |
