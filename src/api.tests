@@ -1,5 +1,4 @@
-// Every character that leaves no ink, going by what Unicode says of it.
-import server/scenarios { TestClient, anonymous, day }
+import server/scenarios { TestClient, anonymous }
 import ./calls { begin }
 import ./main
 import ./schools { with_collar_course, with_school, with_short_course }

@@ -5,14 +5,15 @@ import server/db
 import server/scenarios { becomes_true, start }
 import server/test_db
 import ./calls {
-  add_fabric, add_skill, admin, at_once, fabric_names, hem, merge, pattern_body, pick, silk,
-  skill_body, try_adding_fabric, wool,
+  add_fabric, add_skill, admin, at_once, fabric_names, hem, merge, pattern_body, pick, skill_body,
+  try_adding_fabric,
 }
 import ./main { with_early_database, with_server }
 import ./schools { add_course, with_course }
 
 // ## Which names match
 
+// Every character that leaves no ink, going by what Unicode says of it.
 fn inkless() -> List<Char> {
   var found: List<Char> = ['\u{2800}']  // Braille's blank is listed as a symbol.
   for code in 1..=0x10FFFF {

@@ -1,4 +1,4 @@
-import ./calls { add_person, admin, collar, skill_body }
+import ./calls { add_person, admin, skill_body }
 import ./main { with_server }
 
 with main
