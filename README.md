@@ -126,7 +126,7 @@ If one cloth is listed twice, a head can merge one entry into the other, with a 
 
 ## Limits
 
-The grid and the lesson groups read every mark of 100 students at a time. That works at 6,000 marks a student, and by 12,000 it runs out of a request's memory, with 507. A plan, a student's progress and beginning a garment read all of one student's marks. With 1,200 skills, all three work at 60,000 marks, which the tests try, and were measured to work at 600,000. A plan runs out of memory by 900,000, with 507. By 1,200,000, so does progress, with 507, and beginning a garment, with 500.
+The grid and the lesson groups read every mark of 100 students at a time. That works at 6,000 marks a student, and by 12,000 it runs out of a request's memory, with 507. A plan, a student's progress and beginning a garment read all of one student's marks. With 1,200 skills, all three work at 60,000 marks, which the tests try, and were measured to work at 600,000. A plan runs out of memory by 900,000, with 507. By 1,200,000, so does progress, with 507, and beginning a garment, with 500. A plan runs out sooner if the marks are spread over thousands of garments whose other parts are still weaknesses: with 100 of 1,200 parts marked on each, it works at 400,000 marks and gets 507 at 420,000.
 
 ## What's proved, and what's only tested
 
